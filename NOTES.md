@@ -1,0 +1,19 @@
+# Notes
+
+## Open questions about the spec
+- **Does "the chain of records behind them" mean every chain?** Nested groups can form exponentially
+  many. The report lists every rule that applies, and for each rule and instant one shortest chain
+  of memberships. A second route to the same rule at the same time isn't shown.
+- **Are `Ann` and `ann` the same person?** The spec doesn't say. They're taken as two, since merging
+  two people would invent access.
+
+## Rules that must always hold
+1. Nobody is shown holding a role at an instant when a denial reaches them, directly or through
+   groups.
+2. Nobody is shown holding a role unless a chain of records grants it, with every link in force at
+   that instant. So a circle of groups adds nothing.
+3. No access is missed: whenever some chain grants a role and none denies it, the report says so.
+4. The calculation finishes, however the groups contain each other.
+5. Every interval is explained from start to end, by real records that link up and were in force.
+6. A record that can't be understood stops the run. It's never skipped or guessed at, since it could
+   be a denial.
