@@ -1,0 +1,62 @@
+// Spans of time, and sets of them. Time is counted in whole seconds since the start of 1970, UTC.
+
+// The instants just outside the years 0 to 9999, which stand for a span's open start and open end.
+pub const open_start = -62_167_219_201
+pub const open_end = 253_402_300_800
+
+pub type Instant = Int where open_start <= it <= open_end
+
+// A span includes its start and excludes its end, and is never empty.
+pub data Span { start: Instant, end: Instant } where start < end
+
+pub const all_time = Span { start: open_start, end: open_end }
+
+// Returns the time that is in both spans, or none if there isn't any.
+pub fn Span.overlap(self, other: Span) -> Span? {
+  start = max(@start, other.start)
+  end = min(@end, other.end)
+  if start < end { Span { start, end } } else { none }
+}
+
+// A set of instants, kept as the fewest spans that make it up, in order.
+pub type Timeline { pub readonly spans: List<Span> = [] }
+
+// Adds a span, joining it to any that it overlaps or touches.
+pub fn Timeline.add(edit self, span: Span) {
+  first = @spans.partition_point(known => known.end < span.start)
+  after = @spans.partition_point(known => known.start <= span.end)
+  if first == after {
+    @spans.insert(first, span)
+    return
+  }
+
+  start = min(span.start, @spans[first].start)
+  end = max(span.end, @spans[after - 1].end)
+  @spans.remove_range(first + 1, after)
+  @spans[first] = Span { start, end }
+}
+
+// Returns the parts of `span` that aren't in the timeline, in order.
+pub fn Timeline.gaps(self, span: Span) -> List<Span> {
+  var gaps = List<Span>(), start = span.start
+  first = @spans.partition_point(known => known.end <= span.start)
+  for at in first..@spans.size {
+    known = @spans[at]
+    if known.start >= span.end { break }
+    if start < known.start { gaps.push(Span { start, end: known.start }) }
+    start = known.end
+  }
+
+  if start < span.end { gaps.push(Span { start, end: span.end }) }
+  gaps
+}
+
+// Returns the instants that are in this timeline and not in the other.
+pub fn Timeline.without(self, other: Timeline) -> Timeline {
+  var rest = Timeline {}
+  for span in @spans {
+    for gap in other.gaps(span) { rest.add(gap) }
+  }
+
+  rest
+}
