@@ -19,7 +19,9 @@ pub fn Span.overlap(self, other: Span) -> Span? {
 }
 
 // A set of instants, kept as the fewest spans that make it up, in order.
-pub type Timeline { pub readonly spans: List<Span> = [] }
+pub type Timeline { pub readonly spans: List<Span> }
+
+pub fn Timeline.new() -> Timeline { Timeline { spans: [] } }
 
 // Adds a span, joining it to any that it overlaps or touches.
 pub fn Timeline.add(edit self, span: Span) {
@@ -53,7 +55,7 @@ pub fn Timeline.gaps(self, span: Span) -> List<Span> {
 
 // Returns the instants that are in this timeline and not in the other.
 pub fn Timeline.without(self, other: Timeline) -> Timeline {
-  var rest = Timeline {}
+  var rest = Timeline()
   for span in @spans {
     for gap in other.gaps(span) { rest.add(gap) }
   }

@@ -1,7 +1,7 @@
 fn span(start: Instant, end: Instant) -> Span { Span { start, end } }
 
 fn timeline_of(spans: [Span]) -> Timeline {
-  var timeline = Timeline {}
+  var timeline = Timeline()
   for one in spans { timeline.add(one) }
   timeline
 }
