@@ -1,0 +1,57 @@
+import ./helpers { Row, directory_of, row }
+import ./model { Draft, first_instant, is_reached, last_instant }
+
+fn times_ann_could_pay(rows: [Row]) -> List<(Int, Int)> {
+  roles = roles_of(directory_of(rows), "ann")
+  access = roles.get("pay") else return []
+  access.held.spans.map(span => (Int(span.start), Int(span.end)))
+}
+
+test "separate chains add up" {
+  expect times_ann_could_pay([
+    row(:member, :person("ann"), "a", 1, 4),
+    row(:member, :person("ann"), "b", 4, 6),
+    row(:grant, :group("a"), "pay", 0, 9),
+    row(:grant, :group("b"), "pay", 0, 9),
+    row(:grant, :person("ann"), "pay", 7, 8),
+  ]) == [(1, 6), (7, 8)]
+}
+
+test "a denial that comes through groups cuts a direct grant in two" {
+  expect times_ann_could_pay([
+    row(:grant, :person("ann"), "pay", 0, 9),
+    row(:member, :person("ann"), "a", 3, 9),
+    row(:member, :group("a"), "b", 0, 9),
+    row(:deny, :group("b"), "pay", 0, 5),
+  ]) == [(0, 3), (5, 9)]
+}
+
+test "denying a group's role doesn't reach the groups that contain it, or other roles" {
+  expect times_ann_could_pay([
+    row(:member, :person("ann"), "outer", 0, 9),
+    row(:member, :group("inner"), "outer", 0, 9),
+    row(:grant, :group("outer"), "pay", 0, 9),
+    row(:deny, :group("inner"), "pay", 0, 9),
+    row(:deny, :person("ann"), "read", 0, 9),
+  ]) == [(0, 9)]
+}
+
+fn includes(timeline: Timeline?, instant: Int) -> Bool {
+  timeline is some(found) and found.spans.any(span => span.start <= instant < span.end)
+}
+
+test "access agrees with the model at every instant" (drafts: List<Draft>) {
+  rows = drafts.map(draft => draft.row())
+  directory = directory_of(rows)
+  for person in ["a", "b"] {
+    roles = roles_of(directory, person)
+    for role in ["a", "b"] {
+      for instant in first_instant..=last_instant {
+        is_granted = is_reached(rows, person, :grant, role, instant)
+        is_denied = is_reached(rows, person, :deny, role, instant)
+        expect includes(roles.get(role)?.held, instant) == (is_granted and not is_denied)
+        expect includes(roles.get(role)?.overruled, instant) == (is_granted and is_denied)
+      }
+    }
+  }
+}

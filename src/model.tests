@@ -1,0 +1,61 @@
+// A slow, plain reading of the spec, and small generated worlds to compare the program with it in.
+// It looks at one instant at a time, and uses none of the program's logic.
+import ./helpers { Row, row }
+import ./records { Kind, Subject }
+import ./spans { open_end, open_start }
+
+// People, groups and roles draw on the same few names, so that records often meet.
+type Name = a | b | c | d
+type Few = a | b
+type Start = Int where 0 <= it < 8
+type Length = Int where 1 <= it <= 6
+
+type Statement =
+  | person_joins(Few, Name)
+  | group_joins(Name, Name)
+  | person_rule(person: Few, role: Few, is_denial: Bool)
+  | group_rule(group: Name, role: Few, is_denial: Bool)
+
+pub data Draft {
+  statement: Statement,
+  start: Start,
+  length: Length,
+  has_start: Bool,
+  has_end: Bool,
+}
+
+// Every generated start and end lies strictly inside this range.
+pub const first_instant = -1
+pub const last_instant = 14
+
+fn rule_kind(is_denial: Bool) -> Kind {
+  if is_denial { :deny } else { :grant }
+}
+
+pub fn Draft.row(self) -> Row {
+  start = if @has_start { @start } else { open_start }
+  end = if @has_end { @start + @length } else { open_end }
+  match @statement {
+    :person_joins(who, group) => row(:member, :person(who.name), group.name, start, end)
+    :group_joins(who, group) => row(:member, :group(who.name), group.name, start, end)
+    :person_rule(who, role, denies) =>
+      row(rule_kind(denies), :person(who.name), role.name, start, end)
+    :group_rule(who, role, denies) =>
+      row(rule_kind(denies), :group(who.name), role.name, start, end)
+  }
+}
+
+// Returns whether a grant, or a denial, of the role reaches the person at this instant.
+pub fn is_reached(rows: [Row], person: Str, kind: Kind, role: Str, instant: Int) -> Bool {
+  in_force = rows.filter(one => one.start <= instant < one.end)
+  var subjects: List<Subject> = [:person(person)]
+  for _ in in_force {
+    for one in in_force {
+      if one.kind == :member and subjects.has(one.subject) {
+        subjects.push_unique(:group(one.target))
+      }
+    }
+  }
+
+  in_force.any(one => one.kind == kind and one.target == role and subjects.has(one.subject))
+}
