@@ -1,0 +1,29 @@
+// Instants as people write and read them.
+import time
+import ./spans { Instant, Span, open_end, open_start }
+
+// Reads a date, which means its first second in UTC, or an RFC 3339 timestamp. A fraction of a
+// second is refused, since rounding it would move the start or end of someone's access.
+pub fn parse(text: Str) -> Instant? {
+  if time.Date.parse(text) is some(date) { return date.start_of_day().seconds() }
+
+  timestamp = time.Timestamp.parse(text) catch _ { return none }
+  (seconds, nanoseconds) = timestamp.to_parts()
+  if nanoseconds == 0 { seconds } else { none }
+}
+
+pub fn describe(span: Span) -> Text {
+  match (span.start == open_start, span.end == open_end) {
+    (true, true) => "at all times"
+    (true, false) => "until {format(span.end)}"
+    (false, true) => "from {format(span.start)} onward"
+    (false, false) => "from {format(span.start)} until {format(span.end)}"
+  }
+}
+
+fn format(instant: Instant) -> Text {
+  moment = Moment.from_seconds(instant)
+  date = time.date(moment)
+  if moment == date.start_of_day() { return "{date}" }
+  time.Timestamp.of(moment).format_fixed(0)
+}
