@@ -1,0 +1,67 @@
+const header = "kind,subject_type,subject,target,from,until\n"
+
+test "each kind of record is read, with its line" {
+  records = parse_records(
+    "in.csv",
+    header + """
+      member,person,"Lee, Ann",Finance,1970-01-02,1970-01-03
+
+      grant,group,Finance,pay,,1970-01-01T00:01:00Z
+      ,,,,,
+      deny,person,Bo,pay,1970-01-01,
+      """,
+  )
+  expect records.map(record => (record.kind, record.subject, record.target)) == [
+    (:member, :person("Lee, Ann"), "Finance"),
+    (:grant, :group("Finance"), "pay"),
+    (:deny, :person("Bo"), "pay"),
+  ]
+  expect records.map(record => record.span) == [
+    Span { start: 86_400, end: 172_800 },
+    Span { start: open_start, end: 60 },
+    Span { start: 0, end: open_end },
+  ]
+  expect records.map(record => record.origin.line) == [2, 4, 6]
+}
+
+test "a spreadsheet's export is read like a plain file" {
+  exported = "\u{feff}Ticket,Until,From,Target,Subject,Subject_Type, Kind\r\n"
+    + "T-1,,, pay ,Rene\u{301}\u{a0},Person,DENY\r\n"
+  expect parse_records("in.csv", exported)
+    == parse_records("in.csv", header + "deny,person,Ren\u{e9},pay,,")
+}
+
+fn problem_with(row: Str) -> Problem? {
+  _ = parse_records("in.csv", "{header}grant,person,Ann,pay,,\n{row}\n") catch e {
+    return if e.line == 3 { e.problem } else { none }
+  }
+
+  none
+}
+
+test "a row that can't be understood is refused, with its line" {
+  expect problem_with("denied,person,Ann,pay,,") == :bad_kind
+  expect problem_with("deny,user,Ann,pay,,") == :bad_subject_type
+  expect problem_with("deny,person, ,pay,,") == :bad_name("subject")
+  expect problem_with("deny,person,Ann,\"pay\nroll\",,") == :bad_name("target")
+  expect problem_with("deny,person,Ann,pay,2023-02-29,") == :bad_time("from")
+  expect problem_with("deny,person,Ann,pay,,never") == :bad_time("until")
+  expect problem_with("deny,person,Ann,pay,2024-01-01,2024-01-01") == :empty_span
+  expect problem_with("deny,person,Ann,pay,2024-01-02,2024-01-01") == :empty_span
+  expect problem_with("deny,person,Ann,pay,2024-01-01") == :bad_csv(:wrong_cell_count)
+  expect problem_with("deny,person,\"Ann,pay,,") == :bad_csv(:unclosed_quote)
+}
+
+test "the header has to name each column once" {
+  expect parse_records("in.csv", header).is_empty()
+  expect parse_records("in.csv", "") fails BadLine { line: 1, problem: :missing_column("kind") }
+  expect parse_records("in.csv", "kind,subject_type,subject,target,from,to") fails BadLine {
+    line: 1,
+    problem: :missing_column("until"),
+  }
+
+  expect parse_records("in.csv", "Until,{header}") fails BadLine {
+    line: 1,
+    problem: :bad_csv(:duplicate_column),
+  }
+}
