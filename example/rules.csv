@@ -1,0 +1,3 @@
+kind,subject_type,subject,target,from,until
+grant,group,Finance,approve-payments,,
+deny,group,On leave,approve-payments,,

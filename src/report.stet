@@ -1,0 +1,62 @@
+// Words the report.
+import printf
+import ./access { Reason, roles_of }
+import ./instants
+import ./periods { Outcome, periods_of }
+import ./records { Directory, Kind, Origin, Record, Subject }
+
+// Returns one person's part of the report: their roles by name, and each role's periods in order.
+pub fn describe_person(directory: Directory, person: Str) -> Text {
+  roles = roles_of(directory, person)
+  var out = ""
+  if roles.is_empty() { out.add("{quoted(person)} was never granted a role\n") }
+
+  for role in roles.keys().sorted() {
+    for period in periods_of(roles[role]) {
+      when = instants.describe(period.span)
+      out.add("{quoted(person)} {outcome_verb(period.outcome)} {quoted(role)} {when}\n")
+      for grant in period.grants { add_reason(edit out, directory, "granted", grant) }
+      for denial in period.denials { add_reason(edit out, directory, "denied", denial) }
+    }
+  }
+
+  out
+}
+
+fn add_reason(edit out: Text, directory: Directory, effect: Str, reason: Reason) {
+  out.add("  {effect} {instants.describe(reason.span)} by\n")
+  for id in reason.chain {
+    record = directory.records[id]
+    out.add("    {describe_origin(record.origin)}: {describe_record(record)}\n")
+  }
+}
+
+fn describe_record(record: Record) -> Text {
+  subject = describe_subject(record.subject)
+  "{subject} {kind_verb(record.kind)} {quoted(record.target)} {instants.describe(record.span)}"
+}
+
+pub fn describe_origin(origin: Origin) -> Text {
+  "{printf.replace_control_chars(origin.file)}:{origin.line}"
+}
+
+fn describe_subject(subject: Subject) -> Text {
+  match subject {
+    :person(name) => "person {quoted(name)}"
+    :group(name) => "group {quoted(name)}"
+  }
+}
+
+// Quotes inside a name are doubled, as in CSV, so that no name can pass for part of a sentence.
+fn quoted(name: Str) -> Text { "\"" + name.replace("\"", "\"\"") + "\"" }
+
+table outcome_verb(outcome: Outcome) -> Str {
+  :held      => "held"
+  :overruled => "was denied"
+}
+
+table kind_verb(kind: Kind) -> Str {
+  :member => "is in group"
+  :grant  => "is granted"
+  :deny   => "is denied"
+}
