@@ -5,6 +5,7 @@ import system
 import ./input
 import ./records { Directory, Origin, Record }
 import ./report
+import ./warnings
 
 // Prints when each person held each role, and the chains of records behind that.
 //
@@ -32,6 +33,7 @@ fn read_records(file: cli.File) -> List<Record> {
 fn run(options: Options) {
   var records = List<Record>()
   for file in options.files { records.append(read_records(file)) }
+  for warning in warnings.find_warnings(records) { io.print_error("roles: {warning}") }
   directory = Directory(records)
 
   io.with_stdout(add => {

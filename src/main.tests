@@ -51,6 +51,17 @@ test "a mistake in any file means that there's no report" with scenarios {
   })
 }
 
+test "a warning doesn't stop the report" with scenarios {
+  with_tool(() => {
+    write_file("typo.csv", header + "deny,person,Ann,approve-payment,,\n")
+    expect run_command("members.csv rules.csv typo.csv") == CommandResult {
+      stdout: example_report.utf8_lossy(),
+      stderr: "roles: typo.csv:2: warning: this denial has no effect, "
+        + "since role \"approve-payment\" is never granted\n",
+    }
+  })
+}
+
 test "a file is required, and the help gives the layout" with scenarios {
   with_tool(() => {
     expect run_command("").exit_code == 2

@@ -48,7 +48,7 @@ fn describe_subject(subject: Subject) -> Text {
 }
 
 // Quotes inside a name are doubled, as in CSV, so that no name can pass for part of a sentence.
-fn quoted(name: Str) -> Text { "\"" + name.replace("\"", "\"\"") + "\"" }
+pub fn quoted(name: Str) -> Text { "\"" + name.replace("\"", "\"\"") + "\"" }
 
 table outcome_verb(outcome: Outcome) -> Str {
   :held      => "held"
