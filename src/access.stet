@@ -26,10 +26,9 @@ pub fn roles_of(directory: Directory, person: Str) -> Map<Text, Access> {
 fn reasons_by_role(directory: Directory, stays: [Stay], kind: Kind) -> Map<Text, List<Reason>> {
   var reasons = Map<Text, List<Reason>>()
   for at, stay in stays {
-    for id in directory.about(stay.subject) {
+    for id in directory.find(kind, stay.subject, stay.span) {
       rule = directory.records[id]
-      if rule.kind != kind { continue }
-      span = stay.span.overlap(rule.span) else continue
+      span = stay.span.intersection(rule.span)
       reasons.get_or_insert(rule.target, [])
         .push(Reason { chain: chain_to(stays, at) + [id], span })
     }

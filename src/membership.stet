@@ -16,10 +16,9 @@ pub fn find_stays(directory: Directory, person: Str) -> List<Stay> {
   var time_in_group = Map<Text, Timeline>(), next = 0
   while next < stays.size {
     stay = stays[next]
-    for id in directory.about(stay.subject) {
+    for id in directory.find(:member, stay.subject, stay.span) {
       record = directory.records[id]
-      if record.kind != :member { continue }
-      together = stay.span.overlap(record.span) else continue
+      together = stay.span.intersection(record.span)
 
       edit known = time_in_group.get_or_insert(record.target, Timeline())
       entry = Entry { membership: id, previous: next }

@@ -33,7 +33,8 @@ pub fn periods_of(access: Access) -> List<Period> {
 fn share_out(reason: Reason, edit periods: List<Period>, give: fn(edit Period, Reason)) {
   first = periods.partition_point(period => period.span.end <= reason.span.start)
   for edit period in periods[first..] {
-    span = period.span.overlap(reason.span) else break
+    if not period.span.overlaps(reason.span) { break }
+    span = period.span.intersection(reason.span)
     give(edit period, Reason { ..reason, span })
   }
 }

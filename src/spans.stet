@@ -11,11 +11,18 @@ pub data Span { start: Instant, end: Instant } where start < end
 
 pub const all_time = Span { start: open_start, end: open_end }
 
-// Returns the time that is in both spans, or none if there isn't any.
-pub fn Span.overlap(self, other: Span) -> Span? {
-  start = max(@start, other.start)
-  end = min(@end, other.end)
-  if start < end { Span { start, end } } else { none }
+pub fn Span.overlaps(self, other: Span) -> Bool { @start < other.end and other.start < @end }
+
+// Returns the time that is in both spans.
+pub fn Span.intersection(self, other: Span) -> Span {
+  require @overlaps(other)
+
+  Span { start: max(@start, other.start), end: min(@end, other.end) }
+}
+
+// Returns the shortest span that contains both.
+pub fn Span.hull(self, other: Span) -> Span {
+  Span { start: min(@start, other.start), end: max(@end, other.end) }
 }
 
 // A set of instants, kept as the fewest spans that make it up, in order.
@@ -32,10 +39,9 @@ pub fn Timeline.add(edit self, span: Span) {
     return
   }
 
-  start = min(span.start, @spans[first].start)
-  end = max(span.end, @spans[after - 1].end)
+  joined = span.hull(@spans[first]).hull(@spans[after - 1])
   @spans.remove_range(first + 1, after)
-  @spans[first] = Span { start, end }
+  @spans[first] = joined
 }
 
 // Returns the parts of `span` that aren't in the timeline, in order.

@@ -7,9 +7,9 @@ fn timeline_of(spans: [Span]) -> Timeline {
 }
 
 test "spans that only touch have no time in common" {
-  expect span(1, 5).overlap(span(3, 9)) == span(3, 5)
-  expect span(1, 5).overlap(span(5, 9)) is none
-  expect all_time.overlap(span(5, 9)) == span(5, 9)
+  expect span(1, 5).intersection(span(3, 9)) == span(3, 5)
+  expect not span(1, 5).overlaps(span(5, 9))
+  expect all_time.intersection(span(5, 9)) == span(5, 9)
 }
 
 test "spans that overlap or touch are joined, and others are kept apart" {

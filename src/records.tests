@@ -1,0 +1,19 @@
+import ./helpers { directory_of, row }
+
+test "a search of several batches finds each record that overlaps, and no other" {
+  var rows = List.filled_by(3 * batch_size, at => row(:grant, :group("a"), "pay", at, at + 2))
+  rows.push(row(:grant, :group("a"), "pay", 5, 300))
+  rows.push(row(:deny, :group("a"), "pay", 0, 400))
+  rows.push(row(:grant, :person("a"), "pay", 0, 400))
+  directory = directory_of(rows)
+
+  for start in -5..400 {
+    found = directory.find(:grant, :group("a"), Span { start, end: start + 3 })
+    expect found.map(id => directory.records[id]) == directory.records.filter(record => {
+      record.kind == :grant
+        and record.subject == :group("a")
+        and start < record.span.end
+        and record.span.start < start + 3
+    })
+  }
+}

@@ -1,0 +1,60 @@
+#!/bin/sh
+# Runs the built program, $PROGRAM, on large inputs of awkward shapes whose answers are known.
+set -eu
+
+# Makes in.csv with an awk program, and writes the report to out.
+run() {
+  awk 'function at(s) {
+         return sprintf("2024-01-%02dT%02d:%02d:%02dZ", 1 + s / 86400, s / 3600 % 24, s / 60 % 60, s % 60)
+       }
+       BEGIN { print "kind,subject_type,subject,target,from,until"; '"$1"' }' > in.csv
+  "$PROGRAM" in.csv > out
+}
+
+expect_lines() {
+  found=$(grep -c -- "$2" out || true)
+  [ "$found" = "$1" ] || { echo "expected $1 lines with '$2', but found $found"; exit 1; }
+}
+
+echo "a circle of 200,000 groups"
+run 'n = 200000
+     print "member,person,Ann,g0,2024-01-01,2024-02-01"
+     for (i = 0; i < n; i++) print "member,group,g" i ",g" (i + 1) % n ",,"
+     print "grant,group,g" n - 1 ",pay,,"'
+expect_lines 1 '^"Ann" held "pay" from 2024-01-01 until 2024-02-01$'
+expect_lines 200000 'is in group'
+
+echo "500 groups that all contain each other, at different times"
+run 'n = 500
+     print "member,person,Ann,g0," at(100) "," at(200)
+     for (i = 0; i < n; i++) for (j = 0; j < n; j++) {
+       start = (i * 31 + j * 17) % 300
+       print "member,group,g" i ",g" j "," at(start) "," at(start + 30)
+     }
+     print "grant,group,g" n - 1 ",pay,,"'
+expect_lines 1 '^"Ann"'
+expect_lines 1 '^"Ann" held "pay" from 2024-01-01T00:01:40Z until 2024-01-01T00:03:20Z$'
+
+echo "100,000 shifts, listed backward, each cut in two by a denial"
+run 'for (i = 99999; i >= 0; i--) {
+       print "member,person,Ann,shift" i % 2 "," at(i * 10) "," at(i * 10 + 9)
+       print "deny,person,Ann,pay," at(i * 10 + 3) "," at(i * 10 + 6)
+     }
+     print "member,group,shift0,on call,,\nmember,group,shift1,on call,,\ngrant,group,on call,pay,,"'
+expect_lines 200000 '^"Ann" held'
+expect_lines 100000 '^"Ann" was denied'
+
+echo "50,000 shifts in a group that has 50,000 grants"
+run 'for (i = 0; i < 50000; i++) {
+       print "member,person,Ann,on call," at(i * 10) "," at(i * 10 + 6)
+       print "grant,group,on call,pay," at(i * 10 + 3) "," at(i * 10 + 9)
+     }'
+expect_lines 50000 '^"Ann" held'
+
+echo "100,000 people in 1,000 teams"
+run 'for (i = 0; i < 100000; i++) print "member,person,p" i ",team" i % 1000 ",2020-01-01,"
+     for (i = 0; i < 1000; i++) print "member,group,team" i ",staff,,\ngrant,group,team" i ",role" i ",,"
+     print "grant,group,staff,pay,,\ndeny,group,team7,pay,2022-01-01,2023-01-01"'
+expect_lines 99900 'held "pay" from 2020-01-01 onward$'
+expect_lines 100 'was denied "pay" from 2022-01-01 until 2023-01-01$'
+expect_lines 100000 'held "role'
