@@ -11,6 +11,8 @@ pub data Span { start: Instant, end: Instant } where start < end
 
 pub const all_time = Span { start: open_start, end: open_end }
 
+pub spec fn Span.has(self, instant: Int) -> Bool { @start <= instant < @end }
+
 pub fn Span.overlaps(self, other: Span) -> Bool { @start < other.end and other.start < @end }
 
 // Returns the time that is in both spans.
@@ -27,11 +29,29 @@ pub fn Span.hull(self, other: Span) -> Span {
 
 // A set of instants, kept as the fewest spans that make it up, in order.
 pub type Timeline { pub readonly spans: List<Span> }
+  claim are_apart(@spans)
+
+// Each span ends before any later one starts, so no two overlap or even touch.
+pub spec fn are_apart(spans: [Span]) -> Bool {
+  every i in 0..spans.size {
+    every j in i + 1..spans.size { spans[i].end < spans[j].start }
+  }
+}
+
+pub spec fn any_has(spans: [Span], instant: Int) -> Bool {
+  any span in spans { span.has(instant) }
+}
+
+pub spec fn Timeline.has(self, instant: Int) -> Bool { any_has(@spans, instant) }
 
 pub fn Timeline.new() -> Timeline { Timeline { spans: [] } }
 
 // Adds a span, joining it to any that it overlaps or touches.
 pub fn Timeline.add(edit self, span: Span) {
+  claim every instant: Int {
+    @has(instant) == ((old self).has(instant) or span.has(instant))
+  }
+
   first = @spans.partition_point(known => known.end < span.start)
   after = @spans.partition_point(known => known.start <= span.end)
   if first == after {
@@ -46,9 +66,19 @@ pub fn Timeline.add(edit self, span: Span) {
 
 // Returns the parts of `span` that aren't in the timeline, in order.
 pub fn Timeline.gaps(self, span: Span) -> List<Span> {
+  claim every instant: Int {
+    any_has(result, instant) == (span.has(instant) and not @has(instant))
+  }
+
   var gaps = List<Span>(), start = span.start
   first = @spans.partition_point(known => known.end <= span.start)
   for at in first..@spans.size {
+    invariant start == if at == first { span.start } else { @spans[at - 1].end }
+    invariant span.start <= start
+    invariant every instant: Int {
+      any_has(gaps, instant) == (instant < start and span.has(instant) and not @has(instant))
+    }
+
     known = @spans[at]
     if known.start >= span.end { break }
     if start < known.start { gaps.push(Span { start, end: known.start }) }
@@ -61,10 +91,32 @@ pub fn Timeline.gaps(self, span: Span) -> List<Span> {
 
 // Returns the instants that are in this timeline and not in the other.
 pub fn Timeline.without(self, other: Timeline) -> Timeline {
+  claim every instant: Int {
+    result.has(instant) == (@has(instant) and not other.has(instant))
+  }
+
   var rest = Timeline()
-  for span in @spans {
-    for gap in other.gaps(span) { rest.add(gap) }
+  for at, span in @spans {
+    invariant every instant: Int {
+      rest.has(instant) == (any_has(@spans[..at], instant) and not other.has(instant))
+    }
+
+    rest.add_all(other.gaps(span))
   }
 
   rest
+}
+
+pub fn Timeline.add_all(edit self, spans: [Span]) {
+  claim every instant: Int {
+    @has(instant) == ((old self).has(instant) or any_has(spans, instant))
+  }
+
+  for at, span in spans {
+    invariant every instant: Int {
+      @has(instant) == ((old self).has(instant) or any_has(spans[..at], instant))
+    }
+
+    @add(span)
+  }
 }
