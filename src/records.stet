@@ -13,6 +13,10 @@ pub data Origin { file: Text, line: Int }
 // the role `target`.
 pub data Record { kind: Kind, subject: Subject, target: Text, span: Span, origin: Origin }
 
+pub spec fn Record.matches(self, kind: Kind, subject: Subject, span: Span) -> Bool {
+  @kind == kind and @subject == subject and @span.overlaps(span)
+}
+
 // A record's position in `Directory.records`.
 pub type RecordId = Size
 
@@ -23,13 +27,35 @@ data Batch { ids: List<RecordId>, extent: Span }
 const batch_size = 128
 
 pub type Directory { pub readonly records: List<Record>, by_subject: Map<Subject, List<Batch>> }
+  claim is_index_of(@by_subject, @records, @records.size)
+
+// Says that the index has each of the first `count` records under its subject, and nothing else.
+spec fn is_index_of(by_subject: Map<Subject, List<Batch>>, records: [Record], count: Int) -> Bool {
+  (every id in 0..min(count, records.size) {
+    by_subject.get(records[id].subject) is some(batches)
+      and is_listed(batches, id, records[id].span)
+  })
+    and every subject, batches in by_subject {
+      every batch in batches {
+        every id in batch.ids { id < records.size and records[id].subject == subject }
+      }
+    }
+}
+
+spec fn is_listed(batches: [Batch], id: Int, span: Span) -> Bool {
+  any batch in batches { batch.ids.has(id) and batch.extent.contains(span) }
+}
 
 pub fn Directory.new(take records: List<Record>) -> Directory {
+  claim is_permutation(result.records, old records)
+
   // In this order a batch's records lie close together, and timelines mostly grow at their end.
   records.sort_by(record => record.span.start)
 
   var by_subject = Map<Subject, List<Batch>>()
   for id, record in records {
+    invariant is_index_of(by_subject, records, id)
+
     add_to_batches(edit by_subject.get_or_insert(record.subject, []), id, record.span)
   }
 
@@ -47,11 +73,31 @@ fn add_to_batches(edit batches: List<Batch>, id: RecordId, span: Span) {
 
 // Returns the records of this kind and subject that are in force at some time in the span.
 pub fn Directory.find(self, kind: Kind, subject: Subject, span: Span) -> List<RecordId> {
+  claim every id in result {
+    id < @records.size and @records[id].matches(kind, subject, span)
+  }
+
+  claim every id, record in @records {
+    if record.matches(kind, subject, span) { result.has(id) }
+  }
+
   var found = List<RecordId>()
   batches = @by_subject.get(subject) else return found
-  for batch in batches {
+  for at, batch in batches {
+    invariant every id, record in @records {
+      if record.matches(kind, subject, span) and is_listed(batches[..at], id, record.span) {
+        found.has(id)
+      }
+    }
+
     if not batch.extent.overlaps(span) { continue }
-    for id in batch.ids {
+    spec earlier = found
+    for done, id in batch.ids {
+      invariant every one in earlier { found.has(one) }
+      invariant every one in batch.ids[..done] {
+        if @records[one].matches(kind, subject, span) { found.has(one) }
+      }
+
       if @records[id].kind == kind and @records[id].span.overlaps(span) { found.push(id) }
     }
   }
@@ -61,8 +107,16 @@ pub fn Directory.find(self, kind: Kind, subject: Subject, span: Span) -> List<Re
 
 // Returns the name of each person who has a record, in order.
 pub fn Directory.people(self) -> List<Text> {
+  claim every record in @records {
+    if record.subject is :person(name) { result.has(name) }
+  }
+
   var names = List<Text>()
   for subject, _ in @by_subject {
+    invariant every key, _ in @by_subject {
+      if key is :person(name) and not _rest.has(key) { names.has(name) }
+    }
+
     if subject is :person(name) { names.push(name) }
   }
 

@@ -13,6 +13,8 @@ pub const all_time = Span { start: open_start, end: open_end }
 
 pub spec fn Span.has(self, instant: Int) -> Bool { @start <= instant < @end }
 
+pub spec fn Span.contains(self, other: Span) -> Bool { @start <= other.start and other.end <= @end }
+
 pub fn Span.overlaps(self, other: Span) -> Bool { @start < other.end and other.start < @end }
 
 // Returns the time that is in both spans.
