@@ -72,6 +72,8 @@ pub fn Timeline.gaps(self, span: Span) -> List<Span> {
     any_has(result, instant) == (span.has(instant) and not @has(instant))
   }
 
+  claim every gap in result { span.contains(gap) }
+
   var gaps = List<Span>(), start = span.start
   first = @spans.partition_point(known => known.end <= span.start)
   for at in first..@spans.size {
