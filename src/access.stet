@@ -1,7 +1,13 @@
 // Works out when a person held each role: whenever a grant reaches them and no denial does.
-import ./membership { Stay, chain_to, find_stays }
-import ./records { Directory, Kind, RecordId }
+import ./meaning { Chain, is_chain, leads_to, reaches }
+import ./membership {
+  Stay, are_complete, are_justified, are_ordered, chain_to, find_stays, is_at, path_leads_to_stay,
+  path_to,
+}
+import ./records { Directory, Kind, Record, RecordId }
 import ./spans { Span, Timeline }
+
+part access_proofs
 
 // A chain of records that is in force throughout `span`. It has the memberships that lead from the
 // person to a rule's subject, and then the rule.
@@ -10,13 +16,68 @@ pub data Reason { chain: List<RecordId>, span: Span }
 // One person's history with one role. `overruled` is the time when it was both granted and denied.
 pub data Access { held: Timeline, overruled: Timeline, grants: List<Reason>, denials: List<Reason> }
 
+// Says that each reason is a real chain throughout its span, and that whenever any chain reaches
+// the person, there is a reason.
+pub spec fn explains(
+  records: [Record],
+  person: Str,
+  kind: Kind,
+  role: Str,
+  reasons: [Reason],
+) -> Bool {
+  (every reason in reasons { is_real(records, person, kind, role, reason) })
+    and every instant: Int {
+      reaches(records, person, kind, role, instant) == covers(reasons, instant)
+    }
+}
+
+spec fn is_real(records: [Record], person: Str, kind: Kind, role: Str, reason: Reason) -> Bool {
+  every instant: Int {
+    if reason.span.has(instant) { is_chain(records, person, reason.chain, kind, role, instant) }
+  }
+}
+
+spec fn covers(reasons: [Reason], instant: Int) -> Bool {
+  any reason in reasons { reason.span.has(instant) }
+}
+
 // Returns the person's access to each role that is ever granted to them.
 pub fn roles_of(directory: Directory, person: Str) -> Map<Text, Access> {
+  // A role is held exactly when some chain grants it and no chain denies it.
+  claim every role: Text, instant: Int {
+    (result.get(role) is some(access) and access.held.has(instant))
+      == (reaches(directory.records, person, :grant, role, instant)
+        and not reaches(directory.records, person, :deny, role, instant))
+  }
+
+  claim every role: Text, instant: Int {
+    (result.get(role) is some(access) and access.overruled.has(instant))
+      == (reaches(directory.records, person, :grant, role, instant)
+        and reaches(directory.records, person, :deny, role, instant))
+  }
+
+  claim every role, access in result {
+    explains(directory.records, person, :grant, role, access.grants)
+      and explains(directory.records, person, :deny, role, access.denials)
+  }
+
   stays = find_stays(directory, person)
+  grants = reasons_by_role(directory, stays, :grant)
   denials = reasons_by_role(directory, stays, :deny)
+  proof reasons_explain(directory.records, person, stays, :grant, grants)
+  proof reasons_explain(directory.records, person, stays, :deny, denials)
+
   var roles = Map<Text, Access>()
-  for role, grants in reasons_by_role(directory, stays, :grant) {
-    roles[role] = settle(grants, denials.get(role) else [])
+  for role, reasons in grants {
+    invariant every name: Text {
+      roles.has(name) == (grants.has(name) and not _rest.has(name))
+    }
+
+    invariant every name, access in roles {
+      is_settled(access, reasons_for(grants, name), reasons_for(denials, name))
+    }
+
+    roles[role] = settle(reasons, denials.get(role) else [])
   }
 
   roles
@@ -24,20 +85,55 @@ pub fn roles_of(directory: Directory, person: Str) -> Map<Text, Access> {
 
 // Grants and denials both come through here, so they travel through groups in the same way.
 fn reasons_by_role(directory: Directory, stays: [Stay], kind: Kind) -> Map<Text, List<Reason>> {
+  claim if are_ordered(stays) { come_from(directory.records, stays, kind, result) }
+  claim every stay in stays { is_gathered(directory.records, stay, kind, result) }
+
   var reasons = Map<Text, List<Reason>>()
   for at, stay in stays {
-    for id in directory.find(kind, stay.subject, stay.span) {
+    invariant if are_ordered(stays) { come_from(directory.records, stays, kind, reasons) }
+    invariant every done in stays[..at] { is_gathered(directory.records, done, kind, reasons) }
+
+    rules = directory.find(kind, stay.subject, stay.span)
+    spec earlier = reasons
+    for done, id in rules {
+      invariant if are_ordered(stays) { come_from(directory.records, stays, kind, reasons) }
+      invariant covers_more(reasons, earlier)
+      invariant every one in rules[..done] { is_covered(directory.records[one], stay, reasons) }
+
       rule = directory.records[id]
-      span = stay.span.intersection(rule.span)
-      reasons.get_or_insert(rule.target, [])
-        .push(Reason { chain: chain_to(stays, at) + [id], span })
+      reason = Reason { chain: chain_to(stays, at) + [id], span: stay.span.intersection(rule.span) }
+      prove if are_ordered(stays) {
+        is_from(directory.records, stays, at, kind, rule.target, reason)
+      }
+
+      add_reason(edit reasons, rule.target, reason)
     }
   }
 
   reasons
 }
 
+fn add_reason(edit reasons: Map<Text, List<Reason>>, role: Str, take reason: Reason) {
+  claim every name: Text {
+    reasons_for(reasons, name)
+      == if name == role {
+        reasons_for(old reasons, name) + [old reason]
+      } else {
+        reasons_for(old reasons, name)
+      }
+  }
+
+  claim covers_more(reasons, old reasons)
+  claim every instant: Int {
+    if (old reason).span.has(instant) { covers(reasons_for(reasons, role), instant) }
+  }
+
+  reasons.get_or_insert(role, []).push(reason)
+}
+
 fn settle(take grants: List<Reason>, take denials: List<Reason>) -> Access {
+  claim is_settled(result, old grants, old denials)
+
   grants.sort_by(reason => reason.span.start)
   denials.sort_by(reason => reason.span.start)
 
@@ -48,7 +144,14 @@ fn settle(take grants: List<Reason>, take denials: List<Reason>) -> Access {
 }
 
 fn time_covered(reasons: [Reason]) -> Timeline {
+  claim every instant: Int { result.has(instant) == covers(reasons, instant) }
+
   var covered = Timeline()
-  for reason in reasons { covered.add(reason.span) }
+  for at, reason in reasons {
+    invariant every instant: Int { covered.has(instant) == covers(reasons[..at], instant) }
+
+    covered.add(reason.span)
+  }
+
   covered
 }

@@ -1,5 +1,5 @@
 // What the records mean, one instant at a time, in the terms of SPEC.md. Only claims use this.
-import ./records { Record, RecordId, Subject }
+import ./records { Kind, Record, RecordId, Subject }
 
 pub spec data Chain { ids: List<RecordId> }
 
@@ -18,4 +18,27 @@ pub spec fn leads_to(
     and subject == :group(link.target)
     and link.span.has(instant)
     and leads_to(records, person, chain[..chain.size - 1], link.subject, instant)
+}
+
+// Says that the chain is such a run of memberships followed by a grant, or a denial, of the role,
+// which is in force at the same instant.
+pub spec fn is_chain(
+  records: [Record],
+  person: Str,
+  chain: [RecordId],
+  kind: Kind,
+  role: Str,
+  instant: Int,
+) -> Bool {
+  id = chain.last() else return false
+  rule = records.get(id) else return false
+  rule.kind == kind
+    and rule.target == role
+    and rule.span.has(instant)
+    and leads_to(records, person, chain[..chain.size - 1], rule.subject, instant)
+}
+
+// Says that a grant, or a denial, of the role reaches the person at the instant, by any chain.
+pub spec fn reaches(records: [Record], person: Str, kind: Kind, role: Str, instant: Int) -> Bool {
+  any chain: Chain { is_chain(records, person, chain.ids, kind, role, instant) }
 }

@@ -1,0 +1,163 @@
+part of access
+
+spec fn reasons_for(reasons: Map<Text, List<Reason>>, role: Str) -> [Reason] {
+  reasons.get(role) else []
+}
+
+spec fn is_settled(access: Access, grants: [Reason], denials: [Reason]) -> Bool {
+  is_permutation(access.grants, grants)
+    and is_permutation(access.denials, denials)
+    and every instant: Int {
+      access.held.has(instant) == (covers(grants, instant) and not covers(denials, instant))
+        and access.overruled.has(instant) == (covers(grants, instant) and covers(denials, instant))
+    }
+}
+
+// Says that the reason is the path to the stay at `at`, and then a rule that applies during it.
+spec fn is_from(
+  records: [Record],
+  stays: [Stay],
+  at: Int,
+  kind: Kind,
+  role: Str,
+  reason: Reason,
+) -> Bool {
+  id = reason.chain.last() else return false
+  rule = records.get(id) else return false
+  stay = stays.get(at) else return false
+  reason.chain[..reason.chain.size - 1] == path_to(stays, at)
+    and rule.kind == kind
+    and rule.target == role
+    and rule.subject == stay.subject
+    and rule.span.contains(reason.span)
+    and stay.span.contains(reason.span)
+}
+
+spec fn come_from(
+  records: [Record],
+  stays: [Stay],
+  kind: Kind,
+  reasons: Map<Text, List<Reason>>,
+) -> Bool {
+  every role: Text {
+    every reason in reasons_for(reasons, role) {
+      any at in 0..stays.size { is_from(records, stays, at, kind, role, reason) }
+    }
+  }
+}
+
+spec fn covers_more(later: Map<Text, List<Reason>>, earlier: Map<Text, List<Reason>>) -> Bool {
+  every role: Text, instant: Int {
+    if covers(reasons_for(earlier, role), instant) { covers(reasons_for(later, role), instant) }
+  }
+}
+
+// Says that there is a reason for all the time that a rule shares with the stay.
+spec fn is_covered(rule: Record, stay: Stay, reasons: Map<Text, List<Reason>>) -> Bool {
+  every instant: Int {
+    if stay.span.has(instant) and rule.span.has(instant) {
+      covers(reasons_for(reasons, rule.target), instant)
+    }
+  }
+}
+
+spec fn is_gathered(
+  records: [Record],
+  stay: Stay,
+  kind: Kind,
+  reasons: Map<Text, List<Reason>>,
+) -> Bool {
+  every rule in records {
+    if rule.kind == kind and rule.subject == stay.subject { is_covered(rule, stay, reasons) }
+  }
+}
+
+proof fn reasons_explain(
+  records: [Record],
+  person: Str,
+  stays: [Stay],
+  kind: Kind,
+  reasons: Map<Text, List<Reason>>,
+) {
+  require are_justified(records, person, stays), are_complete(records, person, stays)
+  require come_from(records, stays, kind, reasons)
+  require every stay in stays { is_gathered(records, stay, kind, reasons) }
+  claim every role: Text {
+    explains(records, person, kind, role, reasons_for(reasons, role))
+  }
+
+  prove every role: Text {
+    explains(records, person, kind, role, reasons_for(reasons, role))
+  } by {
+    prove every reason in reasons_for(reasons, role) {
+      is_real(records, person, kind, role, reason)
+    } by {
+      prove every at in 0..stays.size {
+        if is_from(records, stays, at, kind, role, reason) {
+          is_real(records, person, kind, role, reason)
+        }
+      } by {
+        reason_is_real(records, person, stays, at, kind, role, reason)
+      }
+    }
+
+    prove every instant: Int {
+      if covers(reasons_for(reasons, role), instant) {
+        reaches(records, person, kind, role, instant)
+      }
+    } by {
+      if reasons_for(reasons, role).first_where(reason => reason.span.has(instant))
+          is some(reason) {
+        prove is_chain(records, person, Chain { ids: reason.chain }.ids, kind, role, instant)
+      }
+    }
+
+    prove every chain: Chain, instant: Int {
+      if is_chain(records, person, chain.ids, kind, role, instant) {
+        covers(reasons_for(reasons, role), instant)
+      }
+    } by {
+      chain_has_a_reason(records, person, stays, kind, role, reasons, chain.ids, instant)
+    }
+  }
+}
+
+proof fn reason_is_real(
+  records: [Record],
+  person: Str,
+  stays: [Stay],
+  at: Size,
+  kind: Kind,
+  role: Str,
+  reason: Reason,
+) {
+  require are_justified(records, person, stays), is_from(records, stays, at, kind, role, reason)
+  claim is_real(records, person, kind, role, reason)
+
+  prove every instant: Int {
+    if reason.span.has(instant) { is_chain(records, person, reason.chain, kind, role, instant) }
+  } by {
+    path_leads_to_stay(records, person, stays, at, instant)
+  }
+}
+
+proof fn chain_has_a_reason(
+  records: [Record],
+  person: Str,
+  stays: [Stay],
+  kind: Kind,
+  role: Str,
+  reasons: Map<Text, List<Reason>>,
+  chain: [RecordId],
+  instant: Int,
+) {
+  require are_complete(records, person, stays)
+  require every stay in stays { is_gathered(records, stay, kind, reasons) }
+  require is_chain(records, person, chain, kind, role, instant)
+  claim covers(reasons_for(reasons, role), instant)
+
+  rule = records[chain[chain.size - 1]]
+  memberships = Chain { ids: chain[..chain.size - 1] }
+  prove leads_to(records, person, memberships.ids, rule.subject, instant)
+  prove is_at(stays, rule.subject, instant)
+}
