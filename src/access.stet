@@ -43,6 +43,8 @@ spec fn covers(reasons: [Reason], instant: Int) -> Bool {
 
 // Returns the person's access to each role that is ever granted to them.
 pub fn roles_of(directory: Directory, person: Str) -> Map<Text, Access> {
+  claim terminates
+
   // A role is held exactly when some chain grants it and no chain denies it.
   claim every role: Text, instant: Int {
     (result.get(role) is some(access) and access.held.has(instant))
@@ -85,26 +87,25 @@ pub fn roles_of(directory: Directory, person: Str) -> Map<Text, Access> {
 
 // Grants and denials both come through here, so they travel through groups in the same way.
 fn reasons_by_role(directory: Directory, stays: [Stay], kind: Kind) -> Map<Text, List<Reason>> {
-  claim if are_ordered(stays) { come_from(directory.records, stays, kind, result) }
+  proved require are_ordered(stays)
+  claim come_from(directory.records, stays, kind, result)
   claim every stay in stays { is_gathered(directory.records, stay, kind, result) }
 
   var reasons = Map<Text, List<Reason>>()
   for at, stay in stays {
-    invariant if are_ordered(stays) { come_from(directory.records, stays, kind, reasons) }
+    invariant come_from(directory.records, stays, kind, reasons)
     invariant every done in stays[..at] { is_gathered(directory.records, done, kind, reasons) }
 
     rules = directory.find(kind, stay.subject, stay.span)
     spec earlier = reasons
     for done, id in rules {
-      invariant if are_ordered(stays) { come_from(directory.records, stays, kind, reasons) }
+      invariant come_from(directory.records, stays, kind, reasons)
       invariant covers_more(reasons, earlier)
       invariant every one in rules[..done] { is_covered(directory.records[one], stay, reasons) }
 
       rule = directory.records[id]
       reason = Reason { chain: chain_to(stays, at) + [id], span: stay.span.intersection(rule.span) }
-      prove if are_ordered(stays) {
-        is_from(directory.records, stays, at, kind, rule.target, reason)
-      }
+      prove is_from(directory.records, stays, at, kind, rule.target, reason)
 
       add_reason(edit reasons, rule.target, reason)
     }

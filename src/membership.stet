@@ -1,7 +1,7 @@
 // Works out which groups a person was in, when, and by which chain of memberships.
 import ./meaning { Chain, leads_to }
 import ./records { Directory, Record, RecordId, Subject }
-import ./spans { Span, Timeline, all_time }
+import ./spans { Span, Timeline, all_time, any_has, open_end, open_start }
 
 part membership_proofs
 
@@ -52,6 +52,7 @@ pub spec fn are_complete(records: [Record], person: Str, stays: [Stay]) -> Bool 
 pub fn find_stays(directory: Directory, person: Str) -> List<Stay> {
   claim are_justified(directory.records, person, result)
   claim are_complete(directory.records, person, result)
+  claim terminates
 
   var stays: List<Stay> = [Stay { subject: :person(person), span: all_time, entry: none }]
   var time_in_group = Map<Text, Timeline>(), next = 0
@@ -61,6 +62,7 @@ pub fn find_stays(directory: Directory, person: Str) -> List<Stay> {
     invariant are_justified(directory.records, person, stays)
     invariant is_backed_by(time_in_group, stays)
     invariant every at in 0..next { is_followed(directory.records, stays[at], time_in_group) }
+    decreases (unknown_time(directory.records, time_in_group), stays.size - next)
 
     follow_memberships(directory, next, edit stays, edit time_in_group)
     next += 1
@@ -86,6 +88,12 @@ fn follow_memberships(
   claim includes(time_in_group, old time_in_group)
   claim if is_backed_by(old time_in_group, old stays) { is_backed_by(time_in_group, stays) }
   claim is_followed(directory.records, stays[from], time_in_group)
+  claim has_progressed(
+    directory.records,
+    old time_in_group,
+    time_in_group,
+    stays.size > (old stays).size,
+  )
 
   stay = stays[from]
   memberships = directory.find(:member, stay.subject, stay.span)
@@ -96,6 +104,12 @@ fn follow_memberships(
     }
 
     invariant includes(time_in_group, old time_in_group)
+    invariant has_progressed(
+      directory.records,
+      old time_in_group,
+      time_in_group,
+      stays.size > (old stays).size,
+    )
     invariant if is_backed_by(old time_in_group, old stays) { is_backed_by(time_in_group, stays) }
     invariant every one in memberships[..done] {
       is_crossed(directory.records[one], stay, time_in_group)
@@ -103,7 +117,9 @@ fn follow_memberships(
 
     record = directory.records[id]
     entry = Entry { membership: id, previous: from }
+    spec earlier = time_in_group
     enter(record.target, stay.span.intersection(record.span), entry, edit stays, edit time_in_group)
+    proof unknown_time_shrinks(directory.records, earlier, time_in_group, record)
   }
 }
 
@@ -128,22 +144,31 @@ fn enter(
   }
 
   claim if is_backed_by(old time_in_group, old stays) { is_backed_by(time_in_group, stays) }
+  claim if stays.size > (old stays).size {
+    has_learned(old time_in_group, time_in_group, group, open_end)
+  }
 
   edit known = time_in_group.get_or_insert(group, Timeline())
-  stays.append(known.gaps(span).map(gap => Stay { subject: :group(group), span: gap, entry }))
+  gaps = known.gaps(span)
+  stays.append(gaps.map(gap => Stay { subject: :group(group), span: gap, entry }))
   known.add(span)
+  prove if gaps.first() is some(gap) {
+    any_has(gaps, gap.start)
+      and is_known(time_in_group, group, gap.start)
+      and not is_known(old time_in_group, group, gap.start)
+  }
 }
 
 // Returns the memberships that lead to a stay, starting with the person's own.
 pub fn chain_to(stays: [Stay], position: Size) -> List<RecordId> {
   require position < stays.size
-  claim if are_ordered(stays) { result == path_to(stays, position) }
+  proved require are_ordered(stays)
+  claim result == path_to(stays, position)
 
   var chain = List<RecordId>(), at = position
   while stays[at].entry is some(entry) {
-    invariant if are_ordered(stays) {
-      at < stays.size and path_to(stays, at) + chain.reversed() == path_to(stays, position)
-    }
+    invariant at < stays.size and path_to(stays, at) + chain.reversed() == path_to(stays, position)
+    decreases at
 
     chain.push(entry.membership)
     at = entry.previous

@@ -115,3 +115,77 @@ pub proof fn path_leads_to_stay(
     path_leads_to_stay(records, person, stays, entry.previous, instant)
   }
 }
+
+// Counts the seconds before `end` at which the person isn't known to be in the group.
+spec fn unknown_seconds(time_in_group: Map<Text, Timeline>, group: Str, end: Int) -> Int {
+  claim result >= 0
+  decreases max(end - open_start, 0)
+
+  if end <= open_start { return 0 }
+  unknown_seconds(time_in_group, group, end - 1) + Int(not is_known(time_in_group, group, end - 1))
+}
+
+// The search ends because each new stay makes this smaller.
+spec fn unknown_time(records: [Record], time_in_group: Map<Text, Timeline>) -> Int {
+  claim result >= 0
+
+  last = records.last() else return 0
+  unknown_time(records[..records.size - 1], time_in_group)
+    + unknown_seconds(time_in_group, last.target, open_end)
+}
+
+spec fn has_learned(
+  earlier: Map<Text, Timeline>,
+  later: Map<Text, Timeline>,
+  group: Str,
+  end: Int,
+) -> Bool {
+  any instant: Int {
+    open_start <= instant < end
+      and is_known(later, group, instant)
+      and not is_known(earlier, group, instant)
+  }
+}
+
+spec fn has_progressed(
+  records: [Record],
+  earlier: Map<Text, Timeline>,
+  later: Map<Text, Timeline>,
+  has_new_stay: Bool,
+) -> Bool {
+  unknown_time(records, later) + Int(has_new_stay) <= unknown_time(records, earlier)
+}
+
+proof fn unknown_seconds_shrink(
+  earlier: Map<Text, Timeline>,
+  later: Map<Text, Timeline>,
+  group: Str,
+  end: Int,
+) {
+  require includes(later, earlier), end <= open_end
+  claim unknown_seconds(later, group, end) + Int(has_learned(earlier, later, group, end))
+    <= unknown_seconds(earlier, group, end)
+  decreases max(end - open_start, 0)
+
+  if end > open_start { unknown_seconds_shrink(earlier, later, group, end - 1) }
+}
+
+proof fn unknown_time_shrinks(
+  records: [Record],
+  earlier: Map<Text, Timeline>,
+  later: Map<Text, Timeline>,
+  link: Record,
+) {
+  require includes(later, earlier)
+  claim has_progressed(
+    records,
+    earlier,
+    later,
+    records.has(link) and has_learned(earlier, later, link.target, open_end),
+  )
+
+  if records.last() is some(last) {
+    unknown_time_shrinks(records[..records.size - 1], earlier, later, link)
+    unknown_seconds_shrink(earlier, later, last.target, open_end)
+  }
+}
