@@ -14,6 +14,22 @@ pub data Period {
 
 // Returns the periods in order. They don't overlap.
 pub fn periods_of(access: Access) -> List<Period> {
+  claim every period in result {
+    if period.outcome == :held {
+      access.held.spans.has(period.span)
+    } else {
+      access.overruled.spans.has(period.span)
+    }
+  }
+
+  claim every span in access.held.spans {
+    any period in result { period.outcome == :held and period.span == span }
+  }
+
+  claim every span in access.overruled.spans {
+    any period in result { period.outcome == :overruled and period.span == span }
+  }
+
   var periods = access.held.spans.map(span => Period { outcome: :held, span })
     + access.overruled.spans.map(span => Period { outcome: :overruled, span })
   periods.sort_by(period => period.span.start)
