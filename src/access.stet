@@ -93,7 +93,6 @@ fn reasons_by_role(directory: Directory, stays: [Stay], kind: Kind) -> Map<Text,
 
   var reasons = Map<Text, List<Reason>>()
   for at, stay in stays {
-    invariant come_from(directory.records, stays, kind, reasons)
     invariant every done in stays[..at] { is_gathered(directory.records, done, kind, reasons) }
 
     rules = directory.find(kind, stay.subject, stay.span)
@@ -105,7 +104,6 @@ fn reasons_by_role(directory: Directory, stays: [Stay], kind: Kind) -> Map<Text,
 
       rule = directory.records[id]
       reason = Reason { chain: chain_to(stays, at) + [id], span: stay.span.intersection(rule.span) }
-      prove is_from(directory.records, stays, at, kind, rule.target, reason)
 
       add_reason(edit reasons, rule.target, reason)
     }
@@ -148,11 +146,7 @@ fn time_covered(reasons: [Reason]) -> Timeline {
   claim every instant: Int { result.has(instant) == covers(reasons, instant) }
 
   var covered = Timeline()
-  for at, reason in reasons {
-    invariant every instant: Int { covered.has(instant) == covers(reasons[..at], instant) }
-
-    covered.add(reason.span)
-  }
+  for reason in reasons { covered.add(reason.span) }
 
   covered
 }

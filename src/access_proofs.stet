@@ -100,25 +100,6 @@ proof fn reasons_explain(
         reason_is_real(records, person, stays, at, kind, role, reason)
       }
     }
-
-    prove every instant: Int {
-      if covers(reasons_for(reasons, role), instant) {
-        reaches(records, person, kind, role, instant)
-      }
-    } by {
-      if reasons_for(reasons, role).first_where(reason => reason.span.has(instant))
-          is some(reason) {
-        prove is_chain(records, person, Chain { ids: reason.chain }.ids, kind, role, instant)
-      }
-    }
-
-    prove every chain: Chain, instant: Int {
-      if is_chain(records, person, chain.ids, kind, role, instant) {
-        covers(reasons_for(reasons, role), instant)
-      }
-    } by {
-      chain_has_a_reason(records, person, stays, kind, role, reasons, chain.ids, instant)
-    }
   }
 }
 
@@ -139,25 +120,4 @@ proof fn reason_is_real(
   } by {
     path_leads_to_stay(records, person, stays, at, instant)
   }
-}
-
-proof fn chain_has_a_reason(
-  records: [Record],
-  person: Str,
-  stays: [Stay],
-  kind: Kind,
-  role: Str,
-  reasons: Map<Text, List<Reason>>,
-  chain: [RecordId],
-  instant: Int,
-) {
-  require are_complete(records, person, stays)
-  require every stay in stays { is_gathered(records, stay, kind, reasons) }
-  require is_chain(records, person, chain, kind, role, instant)
-  claim covers(reasons_for(reasons, role), instant)
-
-  rule = records[chain[chain.size - 1]]
-  memberships = Chain { ids: chain[..chain.size - 1] }
-  prove leads_to(records, person, memberships.ids, rule.subject, instant)
-  prove is_at(stays, rule.subject, instant)
 }

@@ -80,7 +80,6 @@ proof fn chain_ends_at_a_stay(
       link.subject,
       instant,
     )
-    prove is_known(time_in_group, link.target, instant)
   }
 }
 

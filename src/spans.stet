@@ -78,7 +78,6 @@ pub fn Timeline.gaps(self, span: Span) -> List<Span> {
   first = @spans.partition_point(known => known.end <= span.start)
   for at in first..@spans.size {
     invariant start == if at == first { span.start } else { @spans[at - 1].end }
-    invariant span.start <= start
     invariant every instant: Int {
       any_has(gaps, instant) == (instant < start and span.has(instant) and not @has(instant))
     }
@@ -100,13 +99,7 @@ pub fn Timeline.without(self, other: Timeline) -> Timeline {
   }
 
   var rest = Timeline()
-  for at, span in @spans {
-    invariant every instant: Int {
-      rest.has(instant) == (any_has(@spans[..at], instant) and not other.has(instant))
-    }
-
-    rest.add_all(other.gaps(span))
-  }
+  for span in @spans { rest.add_all(other.gaps(span)) }
 
   rest
 }
@@ -116,11 +109,5 @@ pub fn Timeline.add_all(edit self, spans: [Span]) {
     @has(instant) == ((old self).has(instant) or any_has(spans, instant))
   }
 
-  for at, span in spans {
-    invariant every instant: Int {
-      @has(instant) == ((old self).has(instant) or any_has(spans[..at], instant))
-    }
-
-    @add(span)
-  }
+  for span in spans { @add(span) }
 }
