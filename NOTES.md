@@ -17,3 +17,16 @@
 5. Every interval is explained from start to end, by real records that link up and were in force.
 6. A record that can't be understood stops the run. It's never skipped or guessed at, since it could
    be a denial.
+
+## Other rules
+- A span whose `until` isn't after its `from` is refused. Equal dates usually mean that the writer
+  took the end as included, and the record would otherwise do nothing.
+- A time with no UTC offset, or with a fraction of a second, is refused. A leap second is read as the
+  second after it.
+- People, groups and roles have separate names, so a person and a group may share one.
+- Spaces around a cell are dropped, and the two Unicode spellings of an accented letter are the
+  same. Headings, `kind` and `subject_type` may be in any case. Rows with only blank cells are skipped.
+- A name with a control character or a line break is refused. The report doubles a name's quotes.
+- Only the first mistake in the files is reported.
+- A denial is only shown for the time in which it beats a grant. A person who has records but is
+  never reached by a grant gets one line that says so.
