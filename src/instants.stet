@@ -5,11 +5,20 @@ import ./spans { Instant, Span, open_end, open_start }
 // Reads a date, which means its first second in UTC, or an RFC 3339 timestamp. A fraction of a
 // second is refused, since rounding it would move the start or end of someone's access.
 pub fn parse(text: Str) -> Instant? {
+  // No time that's written down is taken for an open end.
+  claim if result is some(instant) { open_start < instant < open_end }
+
   if time.Date.parse(text) is some(date) { return date.start_of_day().seconds() }
 
   timestamp = time.Timestamp.parse(text) catch _ { return none }
-  (seconds, nanoseconds) = timestamp.to_parts()
-  if nanoseconds == 0 { seconds } else { none }
+  (seconds, _) = timestamp.to_parts()
+  if has_fraction(text) { none } else { seconds }
+}
+
+// This reads the text, because a parsed Timestamp has lost any digits after the ninth.
+fn has_fraction(timestamp: Str) -> Bool {
+  (_, some(rest)) = timestamp.cut('.') else return false
+  rest.get(rest.bytes.skip(0, "0")) is some(next) and next.is_digit()
 }
 
 pub fn describe(span: Span) -> Text {

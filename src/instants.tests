@@ -11,9 +11,31 @@ test "a time that is impossible, ambiguous or finer than a second is refused" {
       "01/02/2024",
       "2024-01-01T09:00:00",
       "2024-01-01T09:00:00.5Z",
+      "2024-01-01T10:00:00.0000000001Z",
       "9999-12-31T23:59:59-01:00",
     )
   ) is none
+}
+
+test "a fraction is refused however small it is, unless it's all zeros" {
+  offset = each("Z", "+02:00", "-0130")
+  whole = parse("2024-01-01T10:00:00{offset}")
+  expect whole is not none
+  for places in 0..40 {
+    zeros = "0".repeat(places)
+    expect parse("2024-01-01T10:00:00.{zeros}0{offset}") == whole
+    for digit in 1..=9 {
+      expect parse("2024-01-01T10:00:00.{zeros}{digit}{offset}") is none
+      expect parse("2024-01-01T10:00:00.{zeros}{digit}0{offset}") is none
+      expect parse("2024-01-01T10:00:00,{zeros}{digit}{offset}") is none
+    }
+  }
+}
+
+test "a leap second is read as the second after it" {
+  expect parse("1972-06-30T23:59:60Z") == 78_796_800
+  expect parse("1972-07-01") == 78_796_800
+  expect parse("1972-06-30T12:00:60Z") is none
 }
 
 test "no time that can be written is mistaken for an open end" {
