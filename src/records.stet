@@ -28,6 +28,11 @@ const batch_size = 128
 
 pub type Directory { pub readonly records: List<Record>, by_subject: Map<Subject, List<Batch>> }
   claim is_index_of(@by_subject, @records, @records.size)
+  claim every subject, _ in @by_subject { has_record(@records, subject) }
+
+pub spec fn has_record(records: [Record], subject: Subject) -> Bool {
+  any record in records { record.subject == subject }
+}
 
 // Says that the index has each of the first `count` records under its subject, and nothing else.
 spec fn is_index_of(by_subject: Map<Subject, List<Batch>>, records: [Record], count: Int) -> Bool {
@@ -55,6 +60,7 @@ pub fn Directory.new(take records: List<Record>) -> Directory {
   var by_subject = Map<Subject, List<Batch>>()
   for id, record in records {
     invariant is_index_of(by_subject, records, id)
+    invariant every subject, _ in by_subject { has_record(records, subject) }
 
     add_to_batches(edit by_subject.get_or_insert(record.subject, []), id, record.span)
   }
@@ -111,8 +117,20 @@ pub fn Directory.people(self) -> List<Text> {
     if record.subject is :person(name) { result.has(name) }
   }
 
+  claim every name in result { has_record(@records, :person(name)) }
+
+  // The order is strict, so nobody is listed twice.
+  claim every i in 0..result.size {
+    every j in i + 1..result.size { result[i] < result[j] }
+  }
+
   var names = List<Text>()
   for subject, _ in @by_subject {
+    invariant names.all_distinct(name => name)
+    invariant every name in names {
+      @by_subject.has(:person(name)) and not _rest.has(:person(name))
+    }
+
     invariant every key, _ in @by_subject {
       if key is :person(name) and not _rest.has(key) { names.has(name) }
     }

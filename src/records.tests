@@ -17,3 +17,14 @@ test "a search of several batches finds each record that overlaps, and no other"
     })
   }
 }
+
+test "each person is listed once and in order, and no group or role is" {
+  expect directory_of([
+    row(:deny, :person("bo"), "pay", 0, 9),
+    row(:member, :person("ann"), "staff", 1, 9),
+    row(:grant, :group("staff"), "pay", 2, 9),
+    row(:grant, :group("ann"), "pay", 3, 9),
+    row(:grant, :person("bo"), "pay", 4, 9),
+  ]).people() == ["ann", "bo"]
+  expect directory_of([]).people().is_empty()
+}
