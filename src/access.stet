@@ -14,7 +14,16 @@ part access_proofs
 pub data Reason { chain: List<RecordId>, span: Span }
 
 // One person's history with one role. `overruled` is the time when it was both granted and denied.
-pub data Access { held: Timeline, overruled: Timeline, grants: List<Reason>, denials: List<Reason> }
+pub type Access {
+  pub readonly held: Timeline,
+  pub readonly overruled: Timeline,
+  pub readonly grants: List<Reason>,
+  pub readonly denials: List<Reason>,
+}
+  claim every instant: Int {
+    @held.has(instant) == (covers(@grants, instant) and not covers(@denials, instant))
+      and @overruled.has(instant) == (covers(@grants, instant) and covers(@denials, instant))
+  }
 
 // Says that each reason is a real chain throughout its span, and that whenever any chain reaches
 // the person, there is a reason.
@@ -37,7 +46,7 @@ spec fn is_real(records: [Record], person: Str, kind: Kind, role: Str, reason: R
   }
 }
 
-spec fn covers(reasons: [Reason], instant: Int) -> Bool {
+pub spec fn covers(reasons: [Reason], instant: Int) -> Bool {
   any reason in reasons { reason.span.has(instant) }
 }
 

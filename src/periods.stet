@@ -1,6 +1,9 @@
 // Lays out a person's history with a role as periods, each with the reasons that apply to it.
-import ./access { Access, Reason }
+import ./access { Access, Reason, covers }
+import ./records { Kind }
 import ./spans { Span }
+
+part periods_proofs
 
 pub type Outcome = held | overruled
 
@@ -12,7 +15,51 @@ pub data Period {
   denials: List<Reason> = [],
 }
 
-// Returns the periods in order. They don't overlap.
+// No two periods overlap, and they only touch if their outcomes differ.
+pub spec fn are_in_order(periods: [Period]) -> Bool {
+  every i in 0..periods.size {
+    every j in i + 1..periods.size { comes_before(periods[i], periods[j]) }
+  }
+}
+
+spec fn comes_before(earlier: Period, later: Period) -> Bool {
+  earlier.span.end < later.span.start
+    or (earlier.span.end == later.span.start and earlier.outcome != later.outcome)
+}
+
+// Says that grants cover the period from start to end, and that denials cover all of an overruled
+// period and none of a held one. No reason goes outside the period.
+pub spec fn Period.is_explained(self) -> Bool {
+  every instant: Int {
+    covers(@grants, instant) == @span.has(instant)
+      and covers(@denials, instant) == (@span.has(instant) and @outcome == :overruled)
+  }
+}
+
+pub spec fn is_part_of(part: Reason, whole: Reason, span: Span) -> Bool {
+  part.chain == whole.chain
+    and part.span.start == max(whole.span.start, span.start)
+    and part.span.end == min(whole.span.end, span.end)
+}
+
+// The part of each reason that lies in the span, in the same order.
+pub spec fn parts_in(reasons: [Reason], span: Span) -> [Reason] {
+  claim every part in result {
+    any whole in reasons { is_part_of(part, whole, span) }
+  }
+
+  claim every whole in reasons {
+    if span.overlaps(whole.span) {
+      any part in result { is_part_of(part, whole, span) }
+    }
+  }
+
+  last = reasons.last() else return []
+  earlier = parts_in(reasons[..reasons.size - 1], span)
+  if not span.overlaps(last.span) { return earlier }
+  earlier + [Reason { ..last, span: span.intersection(last.span) }]
+}
+
 pub fn periods_of(access: Access) -> List<Period> {
   claim every period in result {
     if period.outcome == :held {
@@ -30,27 +77,57 @@ pub fn periods_of(access: Access) -> List<Period> {
     any period in result { period.outcome == :overruled and period.span == span }
   }
 
+  claim are_in_order(result)
+  claim every period in result {
+    period.grants == parts_in(access.grants, period.span)
+      and period.denials == parts_in(access.denials, period.span)
+  }
+
+  claim every period in result { period.is_explained() }
+
   var periods = access.held.spans.map(span => Period { outcome: :held, span })
     + access.overruled.spans.map(span => Period { outcome: :overruled, span })
+  proof outcomes_never_overlap(access)
+  prove every i in 0..periods.size {
+    every j in 0..periods.size {
+      i == j or comes_before(periods[i], periods[j]) or comes_before(periods[j], periods[i])
+    }
+  }
+
   periods.sort_by(period => period.span.start)
+  prove are_in_order(periods)
 
-  for grant in access.grants {
-    share_out(grant, edit periods, (edit to, part) => to.grants.push(part))
-  }
-
-  for denial in access.denials {
-    share_out(denial, edit periods, (edit to, part) => to.denials.push(part))
-  }
-
+  share_out(access.grants, :grant, edit periods)
+  share_out(access.denials, :deny, edit periods)
+  prove every period in periods { period.is_explained() } by { parts_explain(access, period) }
   periods
 }
 
-// Calls `give` for each period that the reason overlaps, with the part of the reason that is in it.
-fn share_out(reason: Reason, edit periods: List<Period>, give: fn(edit Period, Reason)) {
+// Adds to each period the parts of the reasons that lie in it, as grants or as denials.
+fn share_out(reasons: [Reason], kind: Kind, edit periods: List<Period>) {
+  proved require are_in_order(periods)
+  claim have_received(periods, old periods, reasons, kind)
+
+  for done, reason in reasons {
+    invariant have_received(periods, old periods, reasons[..done], kind)
+
+    share_out_one(reason, kind, edit periods)
+  }
+}
+
+fn share_out_one(reason: Reason, kind: Kind, edit periods: List<Period>) {
+  proved require are_in_order(periods)
+  claim have_received(periods, old periods, [reason], kind)
+
   first = periods.partition_point(period => period.span.end <= reason.span.start)
-  for edit period in periods[first..] {
+  for at in first..periods.size {
+    invariant periods.size == (old periods).size
+    invariant every i in 0..at { has_received(periods[i], (old periods)[i], [reason], kind) }
+    invariant every i in at..periods.size { periods[i] == (old periods)[i] }
+
+    edit period = periods[at]
     if not period.span.overlaps(reason.span) { break }
-    span = period.span.intersection(reason.span)
-    give(edit period, Reason { ..reason, span })
+    part = Reason { ..reason, span: period.span.intersection(reason.span) }
+    if kind == :grant { period.grants.push(part) } else { period.denials.push(part) }
   }
 }
