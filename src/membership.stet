@@ -3,7 +3,7 @@ import ./meaning { Chain, leads_to }
 import ./records { Directory, Record, RecordId, Subject }
 import ./spans { Span, Timeline, all_time, any_has, open_end, open_start }
 
-part membership_proofs
+part membership_proofs, shortest_proofs
 
 // A time during which the rules about `subject` apply to the person. Only the first stay, in which
 // the subject is the person, has no entry.
@@ -47,11 +47,24 @@ pub spec fn are_complete(records: [Record], person: Str, stays: [Stay]) -> Bool 
   }
 }
 
+// Says that no chain leads to a stay's subject, at any instant of the stay, in fewer steps than the
+// stay's own.
+pub spec fn are_shortest(records: [Record], person: Str, stays: [Stay]) -> Bool {
+  every at, stay in stays {
+    every chain: Chain, instant: Int {
+      if stay.span.has(instant) and leads_to(records, person, chain.ids, stay.subject, instant) {
+        path_to(stays, at).size <= chain.ids.size
+      }
+    }
+  }
+}
+
 // This is a breadth-first search of every instant at once, so each stay has a shortest chain. Only
 // time that is new to a group makes a stay, which is why going around a circle comes to an end.
 pub fn find_stays(directory: Directory, person: Str) -> List<Stay> {
   claim are_justified(directory.records, person, result)
   claim are_complete(directory.records, person, result)
+  claim are_shortest(directory.records, person, result)
   claim terminates
 
   var stays: List<Stay> = [Stay { subject: :person(person), span: all_time, entry: none }]
@@ -60,6 +73,9 @@ pub fn find_stays(directory: Directory, person: Str) -> List<Stay> {
     // The timelines only hold time that some stay accounts for, so skipping it loses nothing.
     invariant is_backed_by(time_in_group, stays)
     invariant every at in 0..next { is_followed(directory.records, stays[at], time_in_group) }
+    invariant every stay in stays { source(stay) < next }
+    invariant are_breadth_first(stays)
+    invariant have_earliest_sources(directory.records, stays)
     decreases (unknown_time(directory.records, time_in_group), stays.size - next)
 
     follow_memberships(directory, next, edit stays, edit time_in_group)
@@ -67,6 +83,7 @@ pub fn find_stays(directory: Directory, person: Str) -> List<Stay> {
   }
 
   proof followed_stays_are_complete(directory.records, person, stays, time_in_group)
+  proof paths_are_shortest(directory.records, person, stays)
   stays
 }
 
@@ -81,6 +98,10 @@ fn follow_memberships(
   claim (old stays).is_prefix_of(stays)
   claim every at in (old stays).size..stays.size {
     stays[at].entry is some(entry) and follows(directory.records, stays, at, entry)
+  }
+
+  claim every at in (old stays).size..stays.size {
+    source(stays[at]) == from and is_new(stays[at], old time_in_group)
   }
 
   claim includes(time_in_group, old time_in_group)
@@ -121,6 +142,7 @@ fn enter(
     stays[at].entry == entry
       and stays[at].subject == :group(group)
       and span.contains(stays[at].span)
+      and is_new(stays[at], old time_in_group)
   }
 
   claim includes(time_in_group, old time_in_group)
