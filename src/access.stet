@@ -1,8 +1,8 @@
 // Works out when a person held each role: whenever a grant reaches them and no denial does.
 import ./meaning { Chain, is_chain, leads_to, reaches }
 import ./membership {
-  Stay, are_complete, are_justified, are_ordered, chain_to, find_stays, is_at, path_leads_to_stay,
-  path_to,
+  Stay, are_complete, are_justified, are_ordered, are_shortest, chain_to, find_stays, is_at,
+  path_leads_to_stay, path_to,
 }
 import ./records { Directory, Kind, Record, RecordId }
 import ./spans { Span, Timeline }
@@ -50,6 +50,38 @@ pub spec fn covers(reasons: [Reason], instant: Int) -> Bool {
   any reason in reasons { reason.span.has(instant) }
 }
 
+// Says that whenever a rule reaches the person, a reason ends in that very rule, and that no chain
+// to a reason's rule is shorter than its own.
+pub spec fn lists_shortest_chains(
+  records: [Record],
+  person: Str,
+  kind: Kind,
+  role: Str,
+  reasons: [Reason],
+) -> Bool {
+  every chain: Chain, instant: Int {
+    if is_chain(records, person, chain.ids, kind, role, instant) {
+      stand_in_for(reasons, chain.ids, instant)
+    }
+  }
+}
+
+// Says that at this instant some reason ends in the chain's rule, and none that does is longer.
+pub spec fn stand_in_for(reasons: [Reason], chain: [RecordId], instant: Int) -> Bool {
+  rule = chain.last() else return false
+  lists(reasons, rule, instant) and every reason in reasons {
+    if reason.cites(rule, instant) { reason.chain.size <= chain.size }
+  }
+}
+
+spec fn lists(reasons: [Reason], rule: RecordId, instant: Int) -> Bool {
+  any reason in reasons { reason.cites(rule, instant) }
+}
+
+spec fn Reason.cites(self, rule: RecordId, instant: Int) -> Bool {
+  @chain.last() == rule and @span.has(instant)
+}
+
 // Returns the person's access to each role that is ever granted to them.
 pub fn roles_of(directory: Directory, person: Str) -> Map<Text, Access> {
   claim terminates
@@ -72,11 +104,18 @@ pub fn roles_of(directory: Directory, person: Str) -> Map<Text, Access> {
       and explains(directory.records, person, :deny, role, access.denials)
   }
 
+  claim every role, access in result {
+    lists_shortest_chains(directory.records, person, :grant, role, access.grants)
+      and lists_shortest_chains(directory.records, person, :deny, role, access.denials)
+  }
+
   stays = find_stays(directory, person)
   grants = reasons_by_role(directory, stays, :grant)
   denials = reasons_by_role(directory, stays, :deny)
   proof reasons_explain(directory.records, person, stays, :grant, grants)
   proof reasons_explain(directory.records, person, stays, :deny, denials)
+  proof reasons_are_shortest(directory.records, person, stays, :grant, grants)
+  proof reasons_are_shortest(directory.records, person, stays, :deny, denials)
 
   var roles = Map<Text, Access>()
   for role, reasons in grants {
@@ -108,8 +147,8 @@ fn reasons_by_role(directory: Directory, stays: [Stay], kind: Kind) -> Map<Text,
     spec earlier = reasons
     for done, id in rules {
       invariant come_from(directory.records, stays, kind, reasons)
-      invariant covers_more(reasons, earlier)
-      invariant every one in rules[..done] { is_covered(directory.records[one], stay, reasons) }
+      invariant lists_more(reasons, earlier)
+      invariant every one in rules[..done] { is_listed(directory.records[one], one, stay, reasons) }
 
       rule = directory.records[id]
       reason = Reason { chain: chain_to(stays, at) + [id], span: stay.span.intersection(rule.span) }
@@ -131,9 +170,9 @@ fn add_reason(edit reasons: Map<Text, List<Reason>>, role: Str, take reason: Rea
       }
   }
 
-  claim covers_more(reasons, old reasons)
-  claim every instant: Int {
-    if (old reason).span.has(instant) { covers(reasons_for(reasons, role), instant) }
+  claim lists_more(reasons, old reasons)
+  claim every rule: RecordId, instant: Int {
+    if (old reason).cites(rule, instant) { lists(reasons_for(reasons, role), rule, instant) }
   }
 
   reasons.get_or_insert(role, []).push(reason)

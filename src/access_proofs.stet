@@ -46,17 +46,24 @@ spec fn come_from(
   }
 }
 
-spec fn covers_more(later: Map<Text, List<Reason>>, earlier: Map<Text, List<Reason>>) -> Bool {
-  every role: Text, instant: Int {
-    if covers(reasons_for(earlier, role), instant) { covers(reasons_for(later, role), instant) }
+spec fn lists_more(later: Map<Text, List<Reason>>, earlier: Map<Text, List<Reason>>) -> Bool {
+  every role: Text, rule: RecordId, instant: Int {
+    if lists(reasons_for(earlier, role), rule, instant) {
+      lists(reasons_for(later, role), rule, instant)
+    }
   }
 }
 
-// Says that there is a reason for all the time that a rule shares with the stay.
-spec fn is_covered(rule: Record, stay: Stay, reasons: Map<Text, List<Reason>>) -> Bool {
+// Says that reasons end in the rule for all the time that it shares with the stay.
+spec fn is_listed(
+  rule: Record,
+  id: RecordId,
+  stay: Stay,
+  reasons: Map<Text, List<Reason>>,
+) -> Bool {
   every instant: Int {
     if stay.span.has(instant) and rule.span.has(instant) {
-      covers(reasons_for(reasons, rule.target), instant)
+      lists(reasons_for(reasons, rule.target), id, instant)
     }
   }
 }
@@ -67,8 +74,10 @@ spec fn is_gathered(
   kind: Kind,
   reasons: Map<Text, List<Reason>>,
 ) -> Bool {
-  every rule in records {
-    if rule.kind == kind and rule.subject == stay.subject { is_covered(rule, stay, reasons) }
+  every id: RecordId {
+    if records.get(id) is some(rule) and rule.kind == kind and rule.subject == stay.subject {
+      is_listed(rule, id, stay, reasons)
+    }
   }
 }
 
@@ -89,6 +98,14 @@ proof fn reasons_explain(
   prove every role: Text {
     explains(records, person, kind, role, reasons_for(reasons, role))
   } by {
+    prove every chain: Chain, instant: Int {
+      if is_chain(records, person, chain.ids, kind, role, instant) {
+        covers(reasons_for(reasons, role), instant)
+      }
+    } by {
+      rule_is_listed(records, person, stays, kind, reasons, role, chain.ids, instant)
+    }
+
     prove every reason in reasons_for(reasons, role) {
       is_real(records, person, kind, role, reason)
     } by {
@@ -120,4 +137,51 @@ proof fn reason_is_real(
   } by {
     path_leads_to_stay(records, person, stays, at, instant)
   }
+}
+
+proof fn reasons_are_shortest(
+  records: [Record],
+  person: Str,
+  stays: [Stay],
+  kind: Kind,
+  reasons: Map<Text, List<Reason>>,
+) {
+  require are_complete(records, person, stays), are_shortest(records, person, stays)
+  require come_from(records, stays, kind, reasons)
+  require every stay in stays { is_gathered(records, stay, kind, reasons) }
+  claim every role: Text {
+    lists_shortest_chains(records, person, kind, role, reasons_for(reasons, role))
+  }
+
+  prove every role: Text, chain: Chain, instant: Int {
+    if is_chain(records, person, chain.ids, kind, role, instant) {
+      stand_in_for(reasons_for(reasons, role), chain.ids, instant)
+    }
+  } by {
+    rule_is_listed(records, person, stays, kind, reasons, role, chain.ids, instant)
+    memberships = Chain { ids: chain.ids[..chain.ids.size - 1] }
+    rule = records[chain.ids[chain.ids.size - 1]]
+    prove leads_to(records, person, memberships.ids, rule.subject, instant)
+  }
+}
+
+proof fn rule_is_listed(
+  records: [Record],
+  person: Str,
+  stays: [Stay],
+  kind: Kind,
+  reasons: Map<Text, List<Reason>>,
+  role: Str,
+  chain: [RecordId],
+  instant: Int,
+) {
+  require are_complete(records, person, stays),
+    is_chain(records, person, chain, kind, role, instant)
+  require every stay in stays { is_gathered(records, stay, kind, reasons) }
+  claim lists(reasons_for(reasons, role), chain[chain.size - 1], instant)
+
+  memberships = Chain { ids: chain[..chain.size - 1] }
+  rule = records[chain[chain.size - 1]]
+  prove leads_to(records, person, memberships.ids, rule.subject, instant)
+  prove is_at(stays, rule.subject, instant)
 }
