@@ -40,7 +40,7 @@ pub spec fn explains(
     }
 }
 
-spec fn is_real(records: [Record], person: Str, kind: Kind, role: Str, reason: Reason) -> Bool {
+pub spec fn is_real(records: [Record], person: Str, kind: Kind, role: Str, reason: Reason) -> Bool {
   every instant: Int {
     if reason.span.has(instant) { is_chain(records, person, reason.chain, kind, role, instant) }
   }
@@ -109,6 +109,8 @@ pub fn roles_of(directory: Directory, person: Str) -> Map<Text, Access> {
       and lists_shortest_chains(directory.records, person, :deny, role, access.denials)
   }
 
+  claim every _, access in result { access.grants.size > 0 }
+
   stays = find_stays(directory, person)
   grants = reasons_by_role(directory, stays, :grant)
   denials = reasons_by_role(directory, stays, :deny)
@@ -138,6 +140,7 @@ fn reasons_by_role(directory: Directory, stays: [Stay], kind: Kind) -> Map<Text,
   proved require are_ordered(stays)
   claim come_from(directory.records, stays, kind, result)
   claim every stay in stays { is_gathered(directory.records, stay, kind, result) }
+  claim every _, listed in result { listed.size > 0 }
 
   var reasons = Map<Text, List<Reason>>()
   for at, stay in stays {

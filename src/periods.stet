@@ -60,30 +60,26 @@ pub spec fn parts_in(reasons: [Reason], span: Span) -> [Reason] {
   earlier + [Reason { ..last, span: span.intersection(last.span) }]
 }
 
+pub spec fn is_layout_of(periods: [Period], access: Access) -> Bool {
+  are_in_order(periods)
+    and (every period in periods { period.is_from(access) and period.is_explained() })
+    and (every span in access.held.spans { has_period(periods, :held, span) })
+    and every span in access.overruled.spans { has_period(periods, :overruled, span) }
+}
+
+spec fn Period.is_from(self, access: Access) -> Bool {
+  timeline = if @outcome == :held { access.held } else { access.overruled }
+  timeline.spans.has(@span)
+    and @grants == parts_in(access.grants, @span)
+    and @denials == parts_in(access.denials, @span)
+}
+
+spec fn has_period(periods: [Period], outcome: Outcome, span: Span) -> Bool {
+  any period in periods { period.outcome == outcome and period.span == span }
+}
+
 pub fn periods_of(access: Access) -> List<Period> {
-  claim every period in result {
-    if period.outcome == :held {
-      access.held.spans.has(period.span)
-    } else {
-      access.overruled.spans.has(period.span)
-    }
-  }
-
-  claim every span in access.held.spans {
-    any period in result { period.outcome == :held and period.span == span }
-  }
-
-  claim every span in access.overruled.spans {
-    any period in result { period.outcome == :overruled and period.span == span }
-  }
-
-  claim are_in_order(result)
-  claim every period in result {
-    period.grants == parts_in(access.grants, period.span)
-      and period.denials == parts_in(access.denials, period.span)
-  }
-
-  claim every period in result { period.is_explained() }
+  claim is_layout_of(result, access)
 
   var periods = access.held.spans.map(span => Period { outcome: :held, span })
     + access.overruled.spans.map(span => Period { outcome: :overruled, span })

@@ -31,14 +31,7 @@ proof fn outcomes_never_overlap(access: Access) {
 }
 
 proof fn parts_explain(access: Access, period: Period) {
-  require period.grants == parts_in(access.grants, period.span)
-  require period.denials == parts_in(access.denials, period.span)
-  require if period.outcome == :held {
-    access.held.spans.has(period.span)
-  } else {
-    access.overruled.spans.has(period.span)
-  }
-
+  require period.is_from(access)
   claim period.is_explained()
 
   parts_cover(access.grants, period.span)

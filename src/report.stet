@@ -1,20 +1,21 @@
 // Words the report.
 import printf
-import ./access { Reason, roles_of }
+import ./access { Reason }
+import ./history { history_of }
 import ./instants
-import ./periods { Outcome, periods_of }
+import ./periods { Outcome }
 import ./records { Directory, Kind, Origin, Record, Subject }
 
 // Returns one person's part of the report: their roles by name, and each role's periods in order.
 pub fn describe_person(directory: Directory, person: Str) -> Text {
-  roles = roles_of(directory, person)
+  histories = history_of(directory, person)
   var out = ""
-  if roles.is_empty() { out.add("{quoted(person)} was never granted a role\n") }
+  if histories.is_empty() { out.add("{quoted(person)} was never granted a role\n") }
 
-  for role in roles.keys().sorted() {
-    for period in periods_of(roles[role]) {
+  for one in histories {
+    for period in one.periods {
       when = instants.describe(period.span)
-      out.add("{quoted(person)} {outcome_verb(period.outcome)} {quoted(role)} {when}\n")
+      out.add("{quoted(person)} {outcome_verb(period.outcome)} {quoted(one.role)} {when}\n")
       for grant in period.grants { add_reason(edit out, directory, "granted", grant) }
       for denial in period.denials { add_reason(edit out, directory, "denied", denial) }
     }

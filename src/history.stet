@@ -1,0 +1,84 @@
+// All that the report says about a person, before it's put into words. The claims here set it
+// directly beside the records.
+import ./access {
+  Access, Reason, covers, explains, is_real, lists_shortest_chains, roles_of, stand_in_for,
+}
+import ./meaning { Chain, is_chain, reaches }
+import ./periods { Period, are_in_order, is_layout_of, parts_in, periods_of }
+import ./records { Directory, Kind, Record }
+import ./spans { Span }
+
+part history_proofs
+
+pub data RoleHistory { role: Text, periods: List<Period> }
+
+// Returns each role that is ever granted to the person, in order of name.
+pub fn history_of(directory: Directory, person: Str) -> List<RoleHistory> {
+  claim terminates
+  claim every history in result { is_right(directory.records, person, history) }
+  claim every role: Text, instant: Int {
+    if reaches(directory.records, person, :grant, role, instant) {
+      any history in result { history.role == role }
+    }
+  }
+
+  claim every i in 0..result.size {
+    every j in i + 1..result.size { result[i].role < result[j].role }
+  }
+
+  roles = roles_of(directory, person)
+  names = roles.keys().sorted()
+  var histories = List<RoleHistory>()
+  for done, role in names {
+    invariant histories.size == done and every at in 0..done { histories[at].role == names[at] }
+    invariant every history in histories { is_right(directory.records, person, history) }
+
+    history = RoleHistory { role, periods: periods_of(roles[role]) }
+    proof layout_is_right(directory.records, person, roles[role], history)
+    histories.push(history)
+  }
+
+  histories
+}
+
+// Says that the periods are in order, that each is true, and that no granted time is left out.
+spec fn is_right(records: [Record], person: Str, history: RoleHistory) -> Bool {
+  history.periods.size > 0
+    and are_in_order(history.periods)
+    and (every period in history.periods { is_true(records, person, history.role, period) })
+    and every instant: Int {
+      if reaches(records, person, :grant, history.role, instant) {
+        any period in history.periods { period.span.has(instant) }
+      }
+    }
+}
+
+spec fn is_true(records: [Record], person: Str, role: Str, period: Period) -> Bool {
+  period.is_explained()
+    and are_evidence(records, person, :grant, role, period.grants, period.span)
+    and are_evidence(records, person, :deny, role, period.denials, period.span)
+    and every instant: Int {
+      if period.span.has(instant) {
+        reaches(records, person, :grant, role, instant)
+          and reaches(records, person, :deny, role, instant) == (period.outcome == :overruled)
+      }
+    }
+}
+
+// Says that the reasons are real chains, and that throughout the span they show each rule that
+// reaches the person, by a shortest chain.
+spec fn are_evidence(
+  records: [Record],
+  person: Str,
+  kind: Kind,
+  role: Str,
+  reasons: [Reason],
+  span: Span,
+) -> Bool {
+  (every reason in reasons { is_real(records, person, kind, role, reason) })
+    and every chain: Chain, instant: Int {
+      if span.has(instant) and is_chain(records, person, chain.ids, kind, role, instant) {
+        stand_in_for(reasons, chain.ids, instant)
+      }
+    }
+}

@@ -1,0 +1,30 @@
+part of history
+
+proof fn layout_is_right(records: [Record], person: Str, access: Access, history: RoleHistory) {
+  require explains(records, person, :grant, history.role, access.grants)
+  require explains(records, person, :deny, history.role, access.denials)
+  require lists_shortest_chains(records, person, :grant, history.role, access.grants)
+  require lists_shortest_chains(records, person, :deny, history.role, access.denials)
+  require access.grants.size > 0, is_layout_of(history.periods, access)
+  claim is_right(records, person, history)
+
+  prove every period in history.periods { is_true(records, person, history.role, period) } by {
+    parts_are_evidence(records, person, :grant, history.role, access.grants, period.span)
+    parts_are_evidence(records, person, :deny, history.role, access.denials, period.span)
+  }
+
+  prove covers(access.grants, access.grants[0].span.start)
+}
+
+proof fn parts_are_evidence(
+  records: [Record],
+  person: Str,
+  kind: Kind,
+  role: Str,
+  reasons: [Reason],
+  span: Span,
+) {
+  require every reason in reasons { is_real(records, person, kind, role, reason) }
+  require lists_shortest_chains(records, person, kind, role, reasons)
+  claim are_evidence(records, person, kind, role, parts_in(reasons, span), span)
+}
