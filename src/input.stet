@@ -2,6 +2,9 @@
 import csv
 import unicode
 import ./instants
+import ./layout {
+  Row, Sheet, are_headings_of, are_records_in, are_records_of, filled, says, table_in,
+}
 import ./records { Kind, Origin, Record, Subject }
 import ./spans { Instant, Span, open_end, open_start }
 
@@ -35,20 +38,42 @@ pub fn Problem.message(self) -> Text {
 
 // Returns all of a file's records, or fails with the first `BadLine`.
 pub fn parse_records(file: Str, text: Str) -> List<Record> {
+  claim if succeeds { are_records_in(result, file, text) }
+
   parse_rows(file, text) catch csv.ParseError(e) {
     fail BadLine { line: e.line, problem: :bad_csv(e.kind) }
   }
 }
 
 fn parse_rows(file: Str, text: Str) -> List<Record> {
+  claim if succeeds { are_records_in(result, file, text) }
+
   var reader = csv.named_reader(text, ',')
+  spec header = Row { cells: reader.names }
+  spec whole = table_in(text)
+  proof csv.table_splits_at_first_record(header.cells, csv.without_bom(text, true), ',')
   reader.rename_columns(name => unicode.trim(name).lower_ascii())
   if Column.all.first_where(column => not reader.names.has(column.name)) is some(missing) {
     fail BadLine { line: reader.line, problem: :missing_column(missing.name) }
   }
 
+  // The proof keeps the rows that have been read so far, and sets them beside the whole table.
+  spec headings = Row { cells: reader.names }
+  spec var sheet = Sheet { header, headings, rows: [] }
+  prove are_headings_of(headings.cells, header.cells)
+
   var records = List<Record>()
   while reader.next() {
+    invariant sheet.header == header
+      and sheet.headings == headings
+      and reader.names == headings.cells
+    invariant reader.separator_byte() == ',' and not reader.is_exact()
+    invariant sheet.rows.size < whole.size
+    invariant sheet.has_cells(whole[..sheet.rows.size + 1])
+    invariant whole[sheet.rows.size + 1..] == csv.table_of(reader.remaining(), ',')
+    invariant are_records_of(records, file, headings.cells, filled(sheet.rows))
+
+    spec sheet = Sheet { ..sheet, rows: sheet.rows + [Row { cells: reader.row }] }
     if reader.row.all(cell => cell.is_blank()) { continue }  // A spreadsheet's empty row.
     record = parse_record(reader, file) catch problem {
       fail BadLine { line: reader.line, problem }
@@ -61,6 +86,15 @@ fn parse_rows(file: Str, text: Str) -> List<Record> {
 }
 
 fn parse_record(reader: csv.Reader, file: Str) -> Record {
+  claim if succeeds {
+    says(reader.names, reader.row, result) and result.origin.file == file
+  }
+
+  // A row is only refused if it says no record at all.
+  claim if fails {
+    every record: Record { not says(reader.names, reader.row, record) }
+  }
+
   kind = Kind.from_name(cell(reader, :kind).lower_ascii()) else fail Problem.bad_kind
   subject: Subject = match cell(reader, :subject_type).lower_ascii() {
     "person" => :person(parse_name(reader, :subject))

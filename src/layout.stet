@@ -1,0 +1,78 @@
+// What a file says, by the layout in README.md. Only claims use this.
+import csv
+import unicode
+import ./instants
+import ./records { Record }
+import ./spans { Instant, open_end, open_start }
+
+pub data Row { cells: List<Text> }
+
+// A file's first row, the names that it gives the columns, and the rows below it.
+pub spec data Sheet { header: Row, headings: Row, rows: List<Row> }
+
+// Says that these are the records in a file's text, with none left out, added or changed.
+pub spec fn are_records_in(records: [Record], file: Str, text: Str) -> Bool {
+  any sheet: Sheet {
+    sheet.has_cells(table_in(text))
+      and are_headings_of(sheet.headings.cells, sheet.header.cells)
+      and are_records_of(records, file, sheet.headings.cells, filled(sheet.rows))
+  }
+}
+
+pub spec fn table_in(text: Str) -> List<List<List<u8>>> {
+  csv.table_of(csv.without_bom(text, true), ',')
+}
+
+pub spec fn Sheet.has_cells(self, table: [List<List<u8>>]) -> Bool {
+  csv.has_same_cells([@header.cells] + @rows.map(row => row.cells), table)
+}
+
+pub spec fn are_headings_of(headings: [Text], header: [Text]) -> Bool {
+  headings.size == header.size
+    and every at, cell in header { headings[at] == unicode.trim(cell).lower_ascii() }
+}
+
+pub spec fn filled(rows: [Row]) -> [Row] {
+  last = rows.last() else return []
+  earlier = filled(rows[..rows.size - 1])
+  if every cell in last.cells { cell.is_blank() } { earlier } else { earlier + [last] }
+}
+
+// Says that there's one record for each row, in the same order.
+pub spec fn are_records_of(records: [Record], file: Str, headings: [Text], rows: [Row]) -> Bool {
+  records.size == rows.size and every at, record in records {
+    says(headings, rows[at].cells, record) and record.origin.file == file
+  }
+}
+
+pub spec fn says(headings: [Text], row: [Text], record: Record) -> Bool {
+  kind = cell(headings, row, "kind") else return false
+  subject_type = cell(headings, row, "subject_type") else return false
+  subject = cell(headings, row, "subject") else return false
+  target = cell(headings, row, "target") else return false
+  from = cell(headings, row, "from") else return false
+  until = cell(headings, row, "until") else return false
+  kind.lower_ascii() == record.kind.name
+    and match record.subject {
+      :person(name) => subject_type.lower_ascii() == "person" and is_name(subject, name)
+      :group(name) => subject_type.lower_ascii() == "group" and is_name(subject, name)
+    }
+    and is_name(target, record.target)
+    and is_time(from, record.span.start, open_start)
+    and is_time(until, record.span.end, open_end)
+}
+
+spec fn cell(headings: [Text], row: [Text], heading: Str) -> Str? {
+  at = try headings.find_where(one => one == heading)
+  unicode.trim(try row.get(at))
+}
+
+spec fn is_name(written: Str, name: Str) -> Bool {
+  written.size > 0
+    and name == unicode.nfc_spec(written)
+    and every char in written.chars { not char.is_unsafe_to_print() }
+}
+
+spec fn is_time(written: Str, instant: Instant, if_blank: Instant) -> Bool {
+  if written.is_empty() { instant == if_blank } else { instants.parse(written) == instant }
+}
