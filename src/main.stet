@@ -3,6 +3,7 @@ import cli
 import io
 import system
 import ./input
+import ./layout { are_records_in }
 import ./records { Directory, Origin, Record }
 import ./report
 import ./warnings
@@ -23,6 +24,12 @@ Options is cli.Cli { files as "FILE" }
 type Failure = bad_record(Text) | read_failed(Text) | write_failed(Text)
 
 fn read_records(file: cli.File) -> List<Record> {
+  claim if succeeds {
+    any io.read_text(path, _) returned contents {
+      path == file.path() and are_records_in(result, file.text(), contents)
+    }
+  }
+
   text = io.read_text(file.path()) catch e { fail Failure.read_failed("{e}") }
   input.parse_records(file.text(), text) catch e {
     place = report.describe_origin(Origin { file: file.text(), line: e.line })
@@ -30,17 +37,56 @@ fn read_records(file: cli.File) -> List<Record> {
   }
 }
 
-fn run(options: Options) {
+// Returns the records of every file, one file after another, or fails if any of them does.
+fn read_files(files: [cli.File]) -> List<Record> {
+  claim before read_records(file) {
+    files.get(read_records.calls.size) is some(next) and identical(file, next)
+  }
+
+  claim if succeeds {
+    read_records never failed
+      and read_records.calls.size == files.size
+      and result == read_records.calls.flat_map(call => call.result else [])
+  }
+
   var records = List<Record>()
-  for file in options.files { records.append(read_records(file)) }
-  for warning in warnings.find_warnings(records) { io.print_error("roles: {warning}") }
-  directory = Directory(records)
+  for done, file in files {
+    invariant read_records.calls.size == done and read_records never failed
+    invariant records == read_records.calls.flat_map(call => call.result else [])
+
+    records.append(read_records(file))
+  }
+
+  records
+}
+
+fn print_report(directory: Directory, people: [Text]) {
+  claim if succeeds {
+    io.printed() == people.flat_map(person => report.describe_person(directory, person).bytes)
+  }
 
   io.with_stdout(add => {
-    for person in directory.people() { add(report.describe_person(directory, person)) }
+    for person in people { add(report.describe_person(directory, person)) }
   }) catch e {
     fail Failure.write_failed("the report is incomplete: {e}")
   }
+}
+
+fn run(options: Options) {
+  // A report is only printed from all the records of all the files, and it's about everyone.
+  claim before print_report(indexed, people) {
+    people == indexed.people() and any read_files(files) returned all_records {
+      identical(files, options.files) and is_permutation(indexed.records, all_records)
+    }
+  }
+
+  claim if succeeds { print_report returned _ }
+  claim never uses Stdout except [print_report]
+
+  records = read_files(options.files)
+  for warning in warnings.find_warnings(records) { io.print_error("roles: {warning}") }
+  directory = Directory(records)
+  print_report(directory, directory.people())
 }
 
 fn report_error(exit_code: u8, message: Str) -> u8 {
@@ -48,6 +94,8 @@ fn report_error(exit_code: u8, message: Str) -> u8 {
 }
 
 fn main() -> u8 {
+  claim if run failed _ { result != 0 }
+
   options = cli.read<Options>("roles") catch e { return cli.report(e) }
   run(options) catch failure {
     return match failure {

@@ -48,6 +48,10 @@ test "a mistake in any file means that there's no report" with scenarios {
 
     expect run_command("members.csv rules.csv gone.csv")
       == CommandResult { exit_code: 2, stderr: "roles: \"gone.csv\": no such file or folder\n" }
+
+    write_file("latin.csv", concat([header, "deny,person,Ren", [0xe9], ",pay,,\n"]))
+    expect run_command("members.csv latin.csv rules.csv")
+      == CommandResult { exit_code: 2, stderr: "roles: \"latin.csv\": it isn't UTF-8 text\n" }
   })
 }
 
