@@ -1,5 +1,6 @@
 // These tests run the real main on a simulated machine.
 import server/scenarios { CommandResult, run_command, write_file }
+import ./exports { Entry, Export, Style, day, export }
 import ./helpers { Row }
 import ./model { Draft, first_instant, is_reached, last_instant }
 import ./spans { open_end, open_start }
@@ -77,9 +78,6 @@ fn headings(printed: Str) -> List<Text> {
   printed.lines().filter(line => not line.starts_with(" ")).map(line => "{line}")
 }
 
-// Here an instant of the model stands for a day, in the middle of a month.
-fn day(instant: Int) -> Text { "2024-01-{instant + 11}" }
-
 fn csv_line(row: Row) -> Text {
   subject = match row.subject {
     :person(name) => "person,{name}"
@@ -129,5 +127,85 @@ test "the printed intervals are the model's" (drafts: List<Draft>) with scenario
     outcome = run_command("in")
     expect outcome.exit_code == 0
     expect headings(outcome.stdout) == model_headings(rows, "a") + model_headings(rows, "b")
+  })
+}
+
+fn run_on(written: Export) -> CommandResult {
+  for file in written.files { write_file(file.name, file.text) }
+  run_command(written.files.map(file => file.name).join(" "))
+}
+
+test "records that are spread over untidy files give the model's report" (
+  entries: List<Entry>,
+  styles: [Style; 3],
+) with scenarios {
+  rows = entries.map(entry => entry.draft.row())
+  written = export(entries, styles, at => entries[at].cells())
+  with_tool(() => {
+    outcome = run_on(written)
+    expect outcome.exit_code == 0
+    expect headings(outcome.stdout) == model_headings(rows, "a") + model_headings(rows, "b")
+  })
+}
+
+const name_rule = "must be a name, on one line and without control characters"
+
+const time_rule = "must be blank, a date such as 2024-03-31, "
+  + "or a time in whole seconds such as 2024-03-31T09:30:00Z"
+
+// Each mistake replaces a row's cells from `column` on. A bar separates the cells.
+table Mistake  | column: Size | cells: Str {
+  no_kind      | 0            | ""
+  comment      | 0            | "#deny"
+  subject_type | 1            | "people"
+  no_subject   | 2            | " "
+  escape       | 3            | "a\u{1b}[2J"
+  no_offset    | 4            | "2024-01-01T10:00:00"
+  fraction     | 5            | "2025-01-01T10:00:00.0000000001Z"
+  no_time      | 4            | "2024-01-01|2024-01-01T01:00:00+01:00"
+  extra_cell   | 2            | "Lee, Ann"
+}
+
+fn Mistake.message(self) -> Text {
+  match self {
+    :no_kind | :comment => "'kind' must be member, grant or deny"
+    :subject_type => "'subject_type' must be person or group"
+    :no_subject => "'subject' {name_rule}"
+    :escape => "'target' {name_rule}"
+    :no_offset => "'from' {time_rule}"
+    :fraction => "'until' {time_rule}"
+    :no_time => "'until' must be later than 'from', since a span excludes its end"
+    :extra_cell => "a row has a different number of cells than the header"
+  }
+}
+
+test "a bad row anywhere stops the run, and the first one is reported" (
+  before: List<Entry>,
+  bad: (Entry, Mistake),
+  after: List<(Entry, Mistake?)>,
+  styles: [Style; 3],
+) with scenarios {
+  entries = before + [bad.0] + after.map(pair => pair.0)
+  var mistakes: List<Mistake?> = before.map(_ => none)
+  mistakes.push(bad.1)
+  mistakes.append(after.map(pair => pair.1))
+  written = export(entries, styles, at => {
+    var cells = entries[at].cells()
+    if mistakes[at] is some(mistake) {
+      for offset, cell in mistake.cells.split('|').list() { cells[mistake.column + offset] = cell }
+    }
+
+    cells
+  })
+
+  var errors = List<(Int, Text)>()
+  for at, entry in entries {
+    mistake = mistakes[at] else continue
+    errors.push((entry.file, "roles: {written.places[at]}: {mistake.message()}\n"))
+  }
+
+  errors.sort_by(((file, _)) => file)
+  with_tool(() => {
+    expect run_on(written) == CommandResult { exit_code: 1, stderr: errors[0].1 }
   })
 }

@@ -1,0 +1,76 @@
+// Generated records, spread over three files that are each written in their own untidy way. The
+// writer notes where it put each row, so tests can check the places that the program cites.
+import ./model { Draft }
+import ./spans { open_end, open_start }
+
+type FileNumber = Int where 0 <= it < 3
+type Rotation = Int where 0 <= it < 7
+type Spelling = plain | padded_capitals | with_offset
+type Clutter = nothing | after_empty_line | after_blank_cells | with_long_note
+
+pub data Style { rotation: Rotation, has_mark: Bool, has_cr: Bool, has_last_line_end: Bool }
+pub data Entry { draft: Draft, file: FileNumber, spelling: Spelling, clutter: Clutter }
+
+pub data File { name: Text, text: Text }
+
+// `places` has the file and line of each entry, as in "1.csv:4".
+pub data Export { files: List<File>, places: List<Text> }
+
+const columns: List<Text> = ["kind", "subject_type", "Subject", " target ", "from", "UNTIL", "note"]
+
+// Here an instant of the model stands for a day, in the middle of a month.
+pub fn day(instant: Int) -> Text { "2024-01-{instant + 11}" }
+
+fn Entry.time(self, instant: Int) -> Text {
+  if instant == open_start or instant == open_end { return "" }
+  if @spelling == :with_offset { "{day(instant - 1)}T22:30:00.000-01:30" } else { day(instant) }
+}
+
+// Returns the cells as they're written in CSV, in the order of `columns`.
+pub fn Entry.cells(self) -> List<Text> {
+  row = @draft.row()
+  (subject_type, subject) = match row.subject {
+    :person(name) => ("person", name)
+    :group(name) => ("group", name)
+  }
+
+  // The note's second line looks like a denial, but isn't a row.
+  note = if @clutter == :with_long_note { "\"was:\ndeny,person,a,a,,,\"\"x\"\"\"" } else { "" }
+  (from, until) = (@time(row.start), @time(row.end))
+  if @spelling != :padded_capitals {
+    return [row.kind.name, subject_type, subject, row.target, from, until, note]
+  }
+
+  (kind, sort) = (row.kind.name.upper_ascii(), subject_type.upper_ascii())
+  [" {kind}", "{sort}\t", "\" {subject} \"", "{row.target}\u{a0}", " {from}", "{until} ", note]
+}
+
+fn Style.line_end(self) -> Str {
+  if @has_cr { "\r\n" } else { "\n" }
+}
+
+fn Style.line(self, cells: [Text]) -> Text {
+  List.filled_by(cells.size, at => cells[(at + @rotation) % cells.size]).join(",")
+}
+
+// `cells_at` gives the cells to write for the entry at each position.
+pub fn export(entries: [Entry], styles: [Style; 3], cells_at: fn(Int) -> List<Text>) -> Export {
+  var files = List<File>(), places = List.filled_by(entries.size, at => "entry {at}")
+  for number, style in styles {
+    name = "{number}.csv"
+    var text = (if style.has_mark { "\u{feff}" } else { "" }) + style.line(columns)
+    for at, entry in entries {
+      if entry.file != number { continue }
+      text.add(style.line_end())
+      if entry.clutter == :after_empty_line { text.add(style.line_end()) }
+      if entry.clutter == :after_blank_cells { text.add(", ,,\"\",,,{style.line_end()}") }
+      places[at] = "{name}:{text.count("\n") + 1}"
+      text.add(style.line(cells_at(at)))
+    }
+
+    if style.has_last_line_end { text.add(style.line_end()) }
+    files.push(File { name, text })
+  }
+
+  Export { files, places }
+}
