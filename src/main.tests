@@ -1,5 +1,6 @@
 // These tests run the real main on a simulated machine.
 import server/scenarios { CommandResult, run_command, write_file }
+import ./audit { expect_true_chains }
 import ./exports { Entry, Export, Style, day, export }
 import ./helpers { Row }
 import ./model { Draft, first_instant, is_reached, last_instant }
@@ -135,17 +136,28 @@ fn run_on(written: Export) -> CommandResult {
   run_command(written.files.map(file => file.name).join(" "))
 }
 
-test "records that are spread over untidy files give the model's report" (
-  entries: List<Entry>,
-  styles: [Style; 3],
-) with scenarios {
+fn expect_model_report(entries: [Entry], styles: [Style; 3]) {
   rows = entries.map(entry => entry.draft.row())
   written = export(entries, styles, at => entries[at].cells())
   with_tool(() => {
     outcome = run_on(written)
     expect outcome.exit_code == 0
     expect headings(outcome.stdout) == model_headings(rows, "a") + model_headings(rows, "b")
+    expect_true_chains(outcome.stdout, rows, written.places)
   })
+}
+
+test "records that are spread over untidy files give the model's report" (
+  entries: List<Entry>,
+  styles: [Style; 3],
+) with scenarios {
+  expect_model_report(entries, styles)
+}
+
+// Most generated lists are too short for one group to be reached by routes of different lengths.
+test "a crowded world gives the model's report" (entries: [Entry; 32], styles: [Style; 3])
+    with scenarios {
+  expect_model_report(entries, styles)
 }
 
 const name_rule = "must be a name, on one line and without control characters"

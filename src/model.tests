@@ -59,3 +59,19 @@ pub fn is_reached(rows: [Row], person: Str, kind: Kind, role: Str, instant: Int)
 
   in_force.any(one => one.kind == kind and one.target == role and subjects.has(one.subject))
 }
+
+// Returns the fewest memberships that lead from the person to each subject, at this instant.
+pub fn steps_to(rows: [Row], person: Str, instant: Int) -> Map<Subject, Int> {
+  links = rows.filter(one => one.kind == :member and one.start <= instant < one.end)
+  var steps = Map<Subject, Int>()
+  steps[:person(person)] = 0
+  for _ in links {
+    for link in links {
+      by_link = (steps.get(link.subject) else continue) + 1
+      edit fewest = steps.get_or_insert(:group(link.target), by_link)
+      fewest = min(fewest, by_link)
+    }
+  }
+
+  steps
+}
