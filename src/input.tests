@@ -65,3 +65,14 @@ test "the header has to name each column once" {
     problem: :bad_csv(:duplicate_column),
   }
 }
+
+test "names that are only alike are kept apart" {
+  name = each("Ann", "ann", "team2", "team\u{b2}", "on call", "on  call")
+  expect parse_records("in.csv", "{header}member,person,{name},{name},,")
+      .map(record => (record.subject, record.target))
+    == [(:person(name), name)]
+}
+
+test "a missing column is named in the message" {
+  expect Problem.missing_column("until").message() == "the header has no 'until' column"
+}

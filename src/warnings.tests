@@ -26,3 +26,10 @@ test "a denial that names something unused is reported" {
       `test:7: warning: this denial has no effect, since role "pays" is never granted`,
     ]
 }
+
+test "a person's second spelling is reported, even if it's an accented letter's case" {
+  expect warnings_for([
+    row(:grant, :person("Émile"), "pay", 0, 9),
+    row(:member, :person("émile"), "barred", 0, 9),
+  ]) == [`test:2: warning: person "émile" is not the same as "Émile"`]
+}
