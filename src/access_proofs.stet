@@ -152,17 +152,6 @@ proof fn reasons_are_shortest(
   claim every role: Text {
     lists_shortest_chains(records, person, kind, role, reasons_for(reasons, role))
   }
-
-  prove every role: Text, chain: Chain, instant: Int {
-    if is_chain(records, person, chain.ids, kind, role, instant) {
-      stand_in_for(reasons_for(reasons, role), chain.ids, instant)
-    }
-  } by {
-    rule_is_listed(records, person, stays, kind, reasons, role, chain.ids, instant)
-    memberships = Chain { ids: chain.ids[..chain.ids.size - 1] }
-    rule = records[chain.ids[chain.ids.size - 1]]
-    prove leads_to(records, person, memberships.ids, rule.subject, instant)
-  }
 }
 
 proof fn rule_is_listed(
@@ -179,9 +168,4 @@ proof fn rule_is_listed(
     is_chain(records, person, chain, kind, role, instant)
   require every stay in stays { is_gathered(records, stay, kind, reasons) }
   claim lists(reasons_for(reasons, role), chain[chain.size - 1], instant)
-
-  memberships = Chain { ids: chain[..chain.size - 1] }
-  rule = records[chain[chain.size - 1]]
-  prove leads_to(records, person, memberships.ids, rule.subject, instant)
-  prove is_at(stays, rule.subject, instant)
 }

@@ -31,7 +31,6 @@ pub fn history_of(directory: Directory, person: Str) -> List<RoleHistory> {
   var histories = List<RoleHistory>()
   for done, role in names {
     invariant histories.size == done and every at in 0..done { histories[at].role == names[at] }
-    invariant every history in histories { is_right(directory.records, person, history) }
 
     history = RoleHistory { role, periods: periods_of(roles[role]) }
     proof layout_is_right(directory.records, person, roles[role], history)

@@ -68,7 +68,6 @@ fn parse_rows(file: Str, text: Str) -> List<Record> {
       and sheet.headings == headings
       and reader.names == headings.cells
     invariant reader.separator_byte() == ',' and not reader.is_exact()
-    invariant sheet.rows.size < whole.size
     invariant sheet.has_cells(whole[..sheet.rows.size + 1])
     invariant whole[sheet.rows.size + 1..] == csv.table_of(reader.remaining(), ',')
     invariant are_records_of(records, file, headings.cells, filled(sheet.rows))

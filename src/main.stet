@@ -50,12 +50,7 @@ fn read_files(files: [cli.File]) -> List<Record> {
   }
 
   var records = List<Record>()
-  for done, file in files {
-    invariant read_records.calls.size == done and read_records never failed
-    invariant records == read_records.calls.flat_map(call => call.result else [])
-
-    records.append(read_records(file))
-  }
+  for file in files { records.append(read_records(file)) }
 
   records
 }

@@ -73,8 +73,10 @@ pub fn find_stays(directory: Directory, person: Str) -> List<Stay> {
     // The timelines only hold time that some stay accounts for, so skipping it loses nothing.
     invariant is_backed_by(time_in_group, stays)
     invariant every at in 0..next { is_followed(directory.records, stays[at], time_in_group) }
-    invariant every stay in stays { source(stay) < next }
+
+    // Stays are followed in the order that they were found, which keeps their chains shortest.
     invariant are_breadth_first(stays)
+    invariant every stay in stays { source(stay) < next }
     invariant have_earliest_sources(directory.records, stays)
     decreases (unknown_time(directory.records, time_in_group), stays.size - next)
 

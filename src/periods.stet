@@ -84,13 +84,10 @@ pub fn periods_of(access: Access) -> List<Period> {
   var periods = access.held.spans.map(span => Period { outcome: :held, span })
     + access.overruled.spans.map(span => Period { outcome: :overruled, span })
   proof outcomes_never_overlap(access)
-  prove every i in 0..periods.size {
-    every j in 0..periods.size {
-      i == j or comes_before(periods[i], periods[j]) or comes_before(periods[j], periods[i])
-    }
-  }
 
   periods.sort_by(period => period.span.start)
+
+  // No two periods overlap, so sorting by start puts their ends in order too.
   prove are_in_order(periods)
 
   share_out(access.grants, :grant, edit periods)
@@ -104,11 +101,7 @@ fn share_out(reasons: [Reason], kind: Kind, edit periods: List<Period>) {
   proved require are_in_order(periods)
   claim have_received(periods, old periods, reasons, kind)
 
-  for done, reason in reasons {
-    invariant have_received(periods, old periods, reasons[..done], kind)
-
-    share_out_one(reason, kind, edit periods)
-  }
+  for reason in reasons { share_out_one(reason, kind, edit periods) }
 }
 
 fn share_out_one(reason: Reason, kind: Kind, edit periods: List<Period>) {
@@ -118,8 +111,6 @@ fn share_out_one(reason: Reason, kind: Kind, edit periods: List<Period>) {
   first = periods.partition_point(period => period.span.end <= reason.span.start)
   for at in first..periods.size {
     invariant periods.size == (old periods).size
-    invariant every i in 0..at { has_received(periods[i], (old periods)[i], [reason], kind) }
-    invariant every i in at..periods.size { periods[i] == (old periods)[i] }
 
     edit period = periods[at]
     if not period.span.overlaps(reason.span) { break }

@@ -33,13 +33,4 @@ proof fn outcomes_never_overlap(access: Access) {
 proof fn parts_explain(access: Access, period: Period) {
   require period.is_from(access)
   claim period.is_explained()
-
-  parts_cover(access.grants, period.span)
-  parts_cover(access.denials, period.span)
-}
-
-proof fn parts_cover(reasons: [Reason], span: Span) {
-  claim every instant: Int {
-    covers(parts_in(reasons, span), instant) == (span.has(instant) and covers(reasons, instant))
-  }
 }

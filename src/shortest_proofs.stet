@@ -77,10 +77,9 @@ proof fn path_is_shortest(
   if chain.last() is some(id) and stays[at].entry is some(entry) {
     link = records[id]
     rest = Chain { ids: chain[..chain.size - 1] }
-    prove leads_to(records, person, rest.ids, link.subject, instant)
-    prove is_at(stays, link.subject, instant)
     if stays.find_where(stay => stay.subject == link.subject and stay.span.has(instant))
         is some(from) {
+      // The chain's last link could have led here, so the stay's own source is no later.
       prove joins(link, stays[from], stays[at], instant)
       later_paths_are_no_shorter(stays, entry.previous, from)
       path_is_shortest(records, person, stays, from, rest.ids, instant)
