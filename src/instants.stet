@@ -8,6 +8,13 @@ pub fn parse(text: Str) -> Instant? {
   // No time that's written down is taken for an open end.
   claim if result is some(instant) { open_start < instant < open_end }
 
+  // A timestamp in whole seconds is always accepted, and means what RFC 3339 says.
+  claim if time.is_valid_timestamp(text) and not text.has('.') {
+    time.parsed_timestamp(text) is some((meant, _, _))
+      and result is some(instant)
+      and instant == meant
+  }
+
   if time.Date.parse(text) is some(date) { return date.start_of_day().seconds() }
 
   timestamp = time.Timestamp.parse(text) catch _ { return none }

@@ -89,6 +89,8 @@ fn report_error(exit_code: u8, message: Str) -> u8 {
 }
 
 fn main() -> u8 {
+  // Apart from --help, only a full report exits with 0.
+  claim if result == 0 { run returned _ or cli.read<Options> failed _ }
   claim if run failed _ { result != 0 }
 
   options = cli.read<Options>("roles") catch e { return cli.report(e) }

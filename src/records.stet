@@ -69,6 +69,11 @@ pub fn Directory.new(take records: List<Record>) -> Directory {
 }
 
 fn add_to_batches(edit batches: List<Batch>, id: RecordId, span: Span) {
+  claim is_listed(batches, id, span)
+  claim every other: RecordId, its_span: Span {
+    if is_listed(old batches, other, its_span) { is_listed(batches, other, its_span) }
+  }
+
   if edit batches.last() is some(last) and last.ids.size < batch_size {
     last.ids.push(id)
     last.extent = last.extent.hull(span)
