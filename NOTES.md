@@ -21,12 +21,14 @@
 ## Other rules
 - A span whose `until` isn't after its `from` is refused. Equal dates usually mean that the writer
   took the end as included, and the record would otherwise do nothing.
-- A time with no UTC offset, or with a fraction of a second, is refused. A leap second is read as the
-  second after it.
+- A time with no UTC offset, or with a fraction of a second however small, is refused. A fraction
+  that's all zeros is allowed. A leap second is read as the second after it.
 - People, groups and roles have separate names, so a person and a group may share one.
 - Spaces around a cell are dropped, and the two Unicode spellings of an accented letter are the
-  same. Headings, `kind` and `subject_type` may be in any case. Rows with only blank cells are skipped.
+  same. Headings, `kind` and `subject_type` may be in any case. Empty lines are skipped. So are
+  rows with only blank cells, though like any row they need as many cells as the header.
 - A name with a control character or a line break is refused. The report doubles a name's quotes.
 - Only the first mistake in the files is reported.
+- Under an interval, grants come before denials, each in order of start.
 - A denial is only shown for the time in which it beats a grant. A person who has records but is
   never reached by a grant gets one line that says so.

@@ -43,23 +43,50 @@ denials of someone or something that no other record puts to use.
 
 The exit code is 0 for a full report, even with warnings, 1 for a mistake in a file's header or
 records, 2 for a wrong command line or a file that can't be read as UTF-8, and 3 if the report
-couldn't be written. With 1 or 2, no report is printed.
+couldn't be written. With 1 or 2, no report is printed. A pipe that's closed early, as by `| head`,
+ends the command quietly with 141.
 
 ## What's proved, and what's tested
 
-Proved of the calculation, for any records once they've been read ([src/meaning.stet](src/meaning.stet)
-defines a chain):
+**Proved of reading** ([src/layout.stet](src/layout.stet) defines what a file says):
+- A file that's accepted gives one record for each row that isn't blank, with that row's kind, names
+  and times. A row that says a valid record is never the reason for a refusal.
+- A report is only printed once every file has been accepted, and it's worked out from all of their
+  records and no others.
+
+This proof takes each time to be whatever the program's own parser makes of it. Of that parser it's
+proved that a timestamp with no fraction is accepted and means what RFC 3339 says, and that no
+written time is taken for an open end. Dates, and the refusal of other times, are only tested. So
+are line numbers, that a good header and well-formed CSV are accepted, and that a repeated heading
+is refused.
+
+**Proved of the calculation,** for any records ([src/meaning.stet](src/meaning.stet) defines a chain,
+and [src/history.stet](src/history.stet) has the main claims):
 - A person holds a role at exactly the instants when some chain grants it and no chain denies it.
   It counts as denied at exactly those when both reach them.
 - Nobody holds a role at an instant when none of their own records is in force, whatever circles
   there are.
-- Each chain that's found is made of real records that link up and are all in force for its span,
-  and there's one for every instant at which the role is granted, or a grant is denied.
-- A person's held intervals for a role never overlap or touch.
-- The search for a person's roles always finishes.
+- A person's roles come once each, in order of name. A role's intervals are in order of time and
+  never overlap, and two only touch if one is held and the other denied.
+- Every interval is explained from start to end: by grants, and if it's denied, by denials too. Each
+  chain under it stays inside it, and is made of real records that link up and are all in force for
+  the chain's span.
+- At each instant of an interval, every rule about that role that reaches the person is under it,
+  and no chain to that rule is shorter than the one that's given.
+- The people are exactly those who have a record, once each and in order of name.
+- Working out a person's intervals always finishes.
 
-Only tested: reading CSV and times, the warnings, the report's wording and order, which chains are
-printed under which interval, that every rule is listed, and that chains are shortest. The printed
-intervals are compared with a plain model on generated records. [test/large.sh](test/large.sh) runs
-inputs of 100,000 to 250,000 records, each in about half a second or less. Indexes and arithmetic
+**Proved of printing:** apart from `--help`, the exit code is only 0 if the text for each of those
+people was printed, in order. Turning a person's intervals and chains into that text is only tested.
+
+**Tested end to end:** generated records are spread over three untidy files, and the report is read
+back. Its intervals are compared with a plain model, each file and line that it cites is set beside
+the row that's there, and each rule has to be shown just once at each instant, with the chains in
+order. With bad rows mixed in, the first has to be reported and nothing printed.
+
+The warnings, the quoting of names and the exit codes 2 and 3 are tested on fixed cases.
+[test/large.sh](test/large.sh) runs inputs of 100,000 to 250,000 records, each in about half a second
+or less.
+
+The proofs rely on what Stet's CSV, Unicode, time and file libraries claim. Indexes and arithmetic
 that aren't proved safe are checked at run time, and everything is kept in memory.
