@@ -76,8 +76,9 @@ and [src/history.stet](src/history.stet) has the main claims):
 - The people are exactly those who have a record, once each and in order of name.
 - Working out a person's intervals always finishes.
 
-**Proved of printing:** apart from `--help`, the exit code is only 0 if the text for each of those
-people was printed, in order. Turning a person's intervals and chains into that text is only tested.
+**Proved of printing:** once the command line has been read as a list of files, the exit code is only
+0 if the text for each of those people was printed, in order. Reading the command line is only
+tested, and so is turning a person's intervals and chains into that text.
 
 **Tested end to end:** generated records are spread over three untidy files, and the report is read
 back. Its intervals are compared with a plain model, each file and line that it cites is set beside

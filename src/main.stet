@@ -89,7 +89,7 @@ fn report_error(exit_code: u8, message: Str) -> u8 {
 }
 
 fn main() -> u8 {
-  // Apart from --help, only a full report exits with 0.
+  // Once the command line is accepted, only a full report exits with 0.
   claim if result == 0 { run returned _ or cli.read<Options> failed _ }
   claim if run failed _ { result != 0 }
 
