@@ -68,6 +68,27 @@ test "a warning doesn't stop the report" with scenarios {
   })
 }
 
+test "a denial that's missed because of a hidden character is warned of" with scenarios {
+  with_tool(() => {
+    write_file(
+      "in",
+      header + """
+        grant,person,Ann Lee,pay,,
+        deny,group,barred,pay,,
+        member,person,Bo,barred,,
+        member,person,Ann Lee,barred\u{200b},,
+        member,person,Ann\u{a0}Lee,barred,,
+        """,
+    )
+    outcome = run_command("in")
+    expect headings(outcome.stdout).has(`"Ann Lee" held "pay" at all times`)
+    expect outcome.stderr.lines() == [
+      `roles: in:5: warning: group "barred<U+200B>" is not the same as "barred"`,
+      `roles: in:6: warning: person "Ann<U+00A0>Lee" is not the same as "Ann Lee"`,
+    ]
+  })
+}
+
 test "a file is required, and the help gives the layout" with scenarios {
   with_tool(() => {
     expect run_command("").exit_code == 2
