@@ -33,3 +33,75 @@ test "a person's second spelling is reported, even if it's an accented letter's 
     row(:member, :person("émile"), "barred", 0, 9),
   ]) == [`test:2: warning: person "émile" is not the same as "Émile"`]
 }
+
+// Returns the characters that Unicode gives a property.
+fn chars_with(property: Str) -> List<Char> {
+  bounds = unicode.property_ranges(property) else panic("Unicode has the property")
+  var chars = List<Char>()
+  for pair in bounds.chunks(2) {
+    for code in pair[0]..=pair[1] {
+      chars.push(Char.of(u32(code)) else panic("it's a character"))
+    }
+  }
+
+  chars
+}
+
+const plain_name = "d'arcy \"jo\" lee-roy"
+const invisibles = chars_with("Default_Ignorable_Code_Point")
+const spaces = chars_with("Space_Separator")
+const dashes = chars_with("Dash_Punctuation")
+
+// The ways in which a name changes, without seeming to, as it's typed, autocorrected or pasted.
+type Disguise =
+  | invisible(which: u16, place: u8)
+  | other_space(which: u8)
+  | extra_space(which: u8)
+  | other_dash(which: u8)
+  | curly_apostrophe
+  | curly_quotes
+  | capitals
+
+fn Disguise.apply(self, name: Str) -> Text {
+  match self {
+    :invisible(which, place) => {
+      at = unicode.first_graphemes(name, Int(place) % (name.char_count() + 1)).size
+      "{name[..at]}{invisibles[Int(which) % invisibles.size]}{name[at..]}"
+    }
+    :other_space(which) => name.replace(" ", "{spaces[Int(which) % spaces.size]}")
+    :extra_space(which) => name.replace(" ", " {spaces[Int(which) % spaces.size]}")
+    :other_dash(which) => name.replace("-", "{dashes[Int(which) % dashes.size]}")
+    :curly_apostrophe => name.replace("'", "\u{2019}")
+    :curly_quotes => name.replace(" \"", " \u{201c}").replace("\" ", "\u{201d} ")
+    :capitals => name.upper_ascii()
+  }
+}
+
+fn row_that_names(sort: Sort, name: Str) -> Row {
+  match sort {
+    :person => row(:member, :person(name), "staff", 0, 9)
+    :group => row(:member, :person("Bo"), name, 0, 9)
+    :role => row(:grant, :person("Bo"), name, 0, 9)
+  }
+}
+
+test "two spellings that look alike are always warned of" (
+  sort: Sort,
+  first: List<Disguise>,
+  second: List<Disguise>,
+) {
+  names = [first, second].map(disguises => {
+    var name: Text = plain_name
+    for disguise in disguises { name = disguise.apply(name) }
+    name
+  })
+
+  warnings = warnings_for(names.map(name => row_that_names(sort, name)))
+  expect warnings.size == if names[0] == names[1] { 0 } else { 1 }
+  expect warnings.all(one => one.starts_with("test:2: warning: {sort.name} "))
+}
+
+test "names that anyone can tell apart aren't warned of" {
+  names = ["team 1 12", "team 11 2", "team 1-12", "C", "C++", "C#", "Rene", "Ren\u{e9}"]
+  expect warnings_for(names.map(name => row_that_names(:group, name))).is_empty()
+}
