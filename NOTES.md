@@ -5,7 +5,8 @@
   many. The report lists every rule that applies, and for each rule and instant one shortest chain
   of memberships. A second route to the same rule at the same time isn't shown.
 - **Are `Ann` and `ann` the same person?** The spec doesn't say. They're taken as two, since merging
-  two people would invent access, and a warning points them out.
+  two people would invent access, and a warning points them out. The same goes for other names that
+  look alike.
 
 ## Rules that must always hold
 1. Nobody is shown holding a role at an instant when a denial reaches them, directly or through

@@ -7,25 +7,46 @@ type Sort = person | group | role
 data Name { sort: Sort, text: Text }
 
 pub fn find_warnings(records: [Record]) -> List<Text> {
-  case_clashes(records) + idle_denials(records)
+  look_alikes(records) + idle_denials(records)
 }
 
-// Warns once for each name that differs only by case from an earlier one.
-fn case_clashes(records: [Record]) -> List<Text> {
+// Warns once for each name that looks like an earlier one, but isn't the same.
+fn look_alikes(records: [Record]) -> List<Text> {
   var warnings = List<Text>(), seen = Set<Name>(), first_spellings = Map<Name, Text>()
   for record in records {
     for name in [subject_name(record.subject), target_name(record)] {
       if seen.has(name) { continue }
       seen.add(name)
-      key = Name { sort: name.sort, text: unicode.name_key(name.text) }
+      key = Name { sort: name.sort, text: appearance(name.text) }
       first = first_spellings.get_or_insert(key, name.text)
       if first != name.text {
-        warnings.push(warning(record.origin, "{describe(name)} is not the same as {quoted(first)}"))
+        warnings.push(
+          warning(record.origin, "{describe(name)} is not the same as {spelled_out(first)}")
+        )
       }
     }
   }
 
   warnings
+}
+
+// Returns a key that ignores case, invisible characters, and the style of spaces, dashes and
+// quotes.
+fn appearance(name: Str) -> Text {
+  var plain = ""
+  for char in name.chars {
+    if not unicode.is_default_ignorable(char) { plain.push_char(plain_form(char)) }
+  }
+
+  unicode.name_key(unicode.words(plain).join(" "))
+}
+
+fn plain_form(char: Char) -> Char {
+  match char {
+    '\u{2018}' | '\u{2019}' => '\''
+    '\u{201c}' | '\u{201d}' => '"'
+    else => if unicode.category(char) == :dash_punctuation { '-' } else { char }
+  }
 }
 
 // Warns of each denial whose names the other records never put to use.
@@ -67,6 +88,21 @@ fn target_name(record: Record) -> Name {
   Name { sort: if record.kind == :member { :group } else { :role }, text: record.target }
 }
 
-fn describe(name: Name) -> Text { "{name.sort.name} {quoted(name.text)}" }
+fn describe(name: Name) -> Text { "{name.sort.name} {spelled_out(name.text)}" }
+
+// Quotes a name, and gives the code of each character that can't be seen or passes for another.
+fn spelled_out(name: Str) -> Text {
+  var shown = ""
+  for char in name.chars {
+    is_odd_space = char.is_space() and char != ' '
+    if is_odd_space or unicode.is_default_ignorable(char) or plain_form(char) != char {
+      shown.add("<U+{Int(char).hex(4).upper_ascii()}>")
+    } else {
+      shown.push_char(char)
+    }
+  }
+
+  quoted(shown)
+}
 
 fn warning(origin: Origin, message: Str) -> Text { "{describe_origin(origin)}: warning: {message}" }

@@ -69,7 +69,10 @@ fn Disguise.apply(self, name: Str) -> Text {
       "{name[..at]}{invisibles[Int(which) % invisibles.size]}{name[at..]}"
     }
     :other_space(which) => name.replace(" ", "{spaces[Int(which) % spaces.size]}")
-    :extra_space(which) => name.replace(" ", " {spaces[Int(which) % spaces.size]}")
+    :extra_space(which) => {
+      at = name.find(' ') else name.size
+      "{name[..at]}{spaces[Int(which) % spaces.size]}{name[at..]}"
+    }
     :other_dash(which) => name.replace("-", "{dashes[Int(which) % dashes.size]}")
     :curly_apostrophe => name.replace("'", "\u{2019}")
     :curly_quotes => name.replace(" \"", " \u{201c}").replace("\" ", "\u{201d} ")
@@ -104,4 +107,15 @@ test "two spellings that look alike are always warned of" (
 test "names that anyone can tell apart aren't warned of" {
   names = ["team 1 12", "team 11 2", "team 1-12", "C", "C++", "C#", "Rene", "Ren\u{e9}"]
   expect warnings_for(names.map(name => row_that_names(:group, name))).is_empty()
+}
+
+test "a warning shows the characters that make a name differ" {
+  expect warnings_for([
+    row(:grant, :person("O'Neil"), "sign-off", 0, 9),
+    row(:deny, :person("O'Neil"), "sign\u{2013}off", 0, 9),
+  ])
+    == [
+      `test:2: warning: role "sign<U+2013>off" is not the same as "sign-off"`,
+      `test:2: warning: this denial has no effect, since role "sign<U+2013>off" is never granted`,
+    ]
 }
