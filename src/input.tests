@@ -76,3 +76,14 @@ test "names that are only alike are kept apart" {
 test "a missing column is named in the message" {
   expect Problem.missing_column("until").message() == "the header has no 'until' column"
 }
+
+test "other columns are ignored, even if they share a heading" {
+  others = each("Comment,Comment", "Note,note", " , ")
+  expect parse_records("in.csv", "{others},{header}a,b,deny,person,Ann,pay,,")
+    == parse_records("in.csv", "{header}deny,person,Ann,pay,,")
+}
+
+test "a spreadsheet's empty row is skipped above the header too" {
+  expect parse_records("in.csv", ",,,,,\n{header}deny,person,Ann,pay,,")
+    == parse_records("in.csv", "\n{header}deny,person,Ann,pay,,")
+}
