@@ -87,3 +87,60 @@ test "a spreadsheet's empty row is skipped above the header too" {
   expect parse_records("in.csv", ",,,,,\n{header}deny,person,Ann,pay,,")
     == parse_records("in.csv", "\n{header}deny,person,Ann,pay,,")
 }
+
+type Position = Int where 0 <= it < 10
+type BlankRows = Int where 0 <= it <= 2
+
+// Few enough that they often repeat, and some come close to a heading that matters.
+table OtherHeading | written: Str {
+  empty            | ""
+  space            | " "
+  note             | "note"
+  capital_note     | "Note "
+  plural           | "kinds"
+  longer           | "valid until"
+}
+
+data OtherColumn { heading: OtherHeading, position: Position, cell: Text }
+
+fn csv_line(cells: [Text]) -> Text {
+  cells.map(cell => "\"" + cell.replace("\"", "\"\"") + "\"").join(",") + "\n"
+}
+
+test "nothing that the layout ignores changes what a file says" (
+  others: List<OtherColumn>,
+  blank_rows: [BlankRows; 3],
+) {
+  var headings: List<Text> = ["kind", "subject_type", "subject", "target", "from", "until"]
+  var cells: List<Text> = ["deny", "person", "Ann", "pay", "1970-01-02", "1970-01-03"]
+  for other in others {
+    at = other.position % (headings.size + 1)
+    headings.insert(at, other.heading.written)
+    cells.insert(at, other.cell)
+  }
+
+  blank = csv_line(headings.map(_ => " "))
+  text = blank.repeat(blank_rows[0])
+    + csv_line(headings)
+    + blank.repeat(blank_rows[1])
+    + csv_line(cells)
+    + blank.repeat(blank_rows[2])
+  expect parse_records("in.csv", text) == [
+    Record {
+      kind: :deny,
+      subject: :person("Ann"),
+      target: "pay",
+      span: Span { start: 86_400, end: 172_800 },
+      origin: Origin { file: "in.csv", line: blank_rows[0] + blank_rows[1] + 2 },
+    },
+  ]
+}
+
+test "a column that matters can't be given twice, however it's spelled" {
+  name = each(Column.all).name
+  again = each("{name}", " {name.upper_ascii()}")
+  expect parse_records("in.csv", "\n{again},{header}") fails BadLine {
+    line: 2,
+    problem: :bad_csv(:duplicate_column),
+  }
+}
