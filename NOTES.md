@@ -27,7 +27,7 @@
 - People, groups and roles have separate names, so a person and a group may share one.
 - Spaces around a cell are dropped, and the two Unicode spellings of an accented letter are the
   same. Headings, `kind` and `subject_type` may be in any case. Empty lines are skipped. So are
-  rows with only blank cells, though like any row they need as many cells as the header.
+  rows with only blank cells, though below the header they need as many cells as it has.
 - A name with a control character or a line break is refused. The report doubles a name's quotes.
 - Only the first mistake in the files is reported.
 - Under an interval, grants come before denials, each in order of start.

@@ -9,8 +9,8 @@ and prints the chains of records behind every interval.
 
 ## Records
 
-Each file is UTF-8 CSV with these six columns, in any order. Other columns are ignored, and records
-may be spread over the files in any way.
+Each file is UTF-8 CSV with these six columns, once each and in any order. Other columns are ignored,
+and records may be spread over the files in any way.
 
 | Column | Holds |
 |-|-|
@@ -52,16 +52,17 @@ ends the command quietly with 141.
 ## What's proved, and what's tested
 
 **Proved of reading** ([src/layout.stet](src/layout.stet) defines what a file says):
-- A file that's accepted gives one record for each row that isn't blank, with that row's kind, names
-  and times. A row that says a valid record is never the reason for a refusal.
+- The header is the first row that isn't blank. It's accepted exactly when it has each of the six
+  columns once.
+- A file that's accepted gives one record for each later row that isn't blank, with that row's kind,
+  names and times. A row that says a valid record is never the reason for a refusal.
 - A report is only printed once every file has been accepted, and it's worked out from all of their
   records and no others.
 
 This proof takes each time to be whatever the program's own parser makes of it. Of that parser it's
 proved that a timestamp with no fraction is accepted and means what RFC 3339 says, and that no
 written time is taken for an open end. Dates, and the refusal of other times, are only tested. So
-are line numbers, that a good header and well-formed CSV are accepted, and that a repeated heading
-is refused.
+are line numbers, and that well-formed CSV is accepted.
 
 **Proved of the calculation,** for any records ([src/meaning.stet](src/meaning.stet) defines a chain,
 and [src/history.stet](src/history.stet) has the main claims):

@@ -3,7 +3,8 @@ import csv
 import unicode
 import ./instants
 import ./layout {
-  Row, Sheet, are_headings_of, are_records_in, are_records_of, filled, says, table_in,
+  Row, Sheet, are_headings_of, are_records_in, are_records_of, filled, have_cells, heading_in, says,
+  table_in,
 }
 import ./records { Kind, Origin, Record, Subject }
 import ./spans { Instant, Span, open_end, open_start }
@@ -11,6 +12,9 @@ import ./spans { Instant, Span, open_end, open_start }
 // Other columns are ignored. None of these is optional, or a misspelled heading would quietly make
 // every record open-ended.
 type Column = kind | subject_type | subject | target | from | until
+
+// A row, and the heading above each of its cells.
+data Cells { headings: [Text], row: [Text] }
 
 pub type Problem =
   | bad_csv(csv.ErrorKind)
@@ -48,71 +52,109 @@ pub fn parse_records(file: Str, text: Str) -> List<Record> {
 fn parse_rows(file: Str, text: Str) -> List<Record> {
   claim if succeeds { are_records_in(result, file, text) }
 
-  var reader = csv.named_reader(text, ',')
-  spec header = Row { cells: reader.names }
-  spec whole = table_in(text)
-  proof csv.table_splits_at_first_record(header.cells, csv.without_bom(text, true), ',')
-  reader.rename_columns(name => unicode.trim(name).lower_ascii())
-  if Column.all.first_where(column => not reader.names.has(column.name)) is some(missing) {
-    fail BadLine { line: reader.line, problem: :missing_column(missing.name) }
-  }
+  // A `named_reader` would take a blank row for the header, and refuse other columns that repeat.
+  var reader = csv.reader(text, ',')
 
   // The proof keeps the rows that have been read so far, and sets them beside the whole table.
-  spec headings = Row { cells: reader.names }
-  spec var sheet = Sheet { header, headings, rows: [] }
-  prove are_headings_of(headings.cells, header.cells)
+  spec whole = table_in(text)
+  spec var rows: List<Row> = []
+  loop {
+    invariant is_reading(reader, rows, whole) and filled(rows).size == 0
+
+    if not reader.next() {
+      fail BadLine { line: reader.line, problem: :missing_column("kind") }
+    }
+
+    spec rows = rows + [Row { cells: reader.row }]
+    if not is_blank(reader.row) { break }
+  }
+
+  spec header = Row { cells: reader.row }
+  headings = parse_header(reader.row) catch problem { fail BadLine { line: reader.line, problem } }
 
   var records = List<Record>()
   while reader.next() {
-    invariant sheet.header == header
-      and sheet.headings == headings
-      and reader.names == headings.cells
-    invariant reader.separator_byte() == ',' and not reader.is_exact()
-    invariant sheet.has_cells(whole[..sheet.rows.size + 1])
-    invariant whole[sheet.rows.size + 1..] == csv.table_of(reader.remaining(), ',')
-    invariant are_records_of(records, file, headings.cells, filled(sheet.rows))
+    invariant is_reading(reader, rows, whole)
+    invariant filled(rows).size > 0 and filled(rows)[0] == header
+    invariant are_records_of(records, file, headings, filled(rows)[1..])
 
-    spec sheet = Sheet { ..sheet, rows: sheet.rows + [Row { cells: reader.row }] }
-    if reader.row.all(cell => cell.is_blank()) { continue }  // A spreadsheet's empty row.
-    record = parse_record(reader, file) catch problem {
+    spec rows = rows + [Row { cells: reader.row }]
+    if reader.row.size != headings.size {
+      fail BadLine { line: reader.line, problem: :bad_csv(:wrong_cell_count) }
+    }
+
+    if is_blank(reader.row) { continue }
+    origin = Origin { file, line: reader.line }
+    record = parse_record(Cells { headings, row: reader.row }, origin) catch problem {
       fail BadLine { line: reader.line, problem }
     }
 
     records.push(record)
   }
 
+  prove Sheet { headings: Row { cells: headings }, rows }.gives(records, file, text)
   records
 }
 
-fn parse_record(reader: csv.Reader, file: Str) -> Record {
+// Says that the table is these rows, and then the ones that the reader has yet to read.
+spec fn is_reading(reader: csv.Reader, rows: [Row], table: [List<List<u8>>]) -> Bool {
+  reader.separator_byte() == ','
+    and not reader.is_exact()
+    and rows.size <= table.size
+    and have_cells(rows, table[..rows.size])
+    and table[rows.size..] == csv.table_of(reader.remaining(), ',')
+}
+
+// This is how a spreadsheet writes an empty row.
+fn is_blank(row: [Text]) -> Bool { row.all(cell => cell.is_blank()) }
+
+// Returns the name of each column.
+fn parse_header(header: [Text]) -> List<Text> {
+  claim if succeeds { are_headings_of(result, header) }
+
+  // A header is accepted exactly when it has each of the six columns once, whatever else it has.
+  claim succeeds == every column: Column {
+    header.map(cell => heading_in(cell)).count(heading => heading == column.name) == 1
+  }
+
+  headings = header.map(cell => unicode.trim(cell).lower_ascii())
+  for column in Column.all {
+    times = headings.count(heading => heading == column.name)
+    if times == 0 { fail Problem.missing_column(column.name) }
+    if times > 1 { fail Problem.bad_csv(:duplicate_column) }
+  }
+
+  headings
+}
+
+fn parse_record(cells: Cells, origin: Origin) -> Record {
   claim if succeeds {
-    says(reader.names, reader.row, result) and result.origin.file == file
+    says(cells.headings, cells.row, result) and result.origin == origin
   }
 
   // A row is only refused if it says no record at all.
   claim if fails {
-    every record: Record { not says(reader.names, reader.row, record) }
+    every record: Record { not says(cells.headings, cells.row, record) }
   }
 
-  kind = Kind.from_name(cell(reader, :kind).lower_ascii()) else fail Problem.bad_kind
-  subject: Subject = match cell(reader, :subject_type).lower_ascii() {
-    "person" => :person(parse_name(reader, :subject))
-    "group" => :group(parse_name(reader, :subject))
+  kind = Kind.from_name(cells.get(:kind).lower_ascii()) else fail Problem.bad_kind
+  subject: Subject = match cells.get(:subject_type).lower_ascii() {
+    "person" => :person(parse_name(cells, :subject))
+    "group" => :group(parse_name(cells, :subject))
     else => fail Problem.bad_subject_type
   }
 
-  target = parse_name(reader, :target)
-  start = parse_time(reader, :from, if_blank: open_start)
-  end = parse_time(reader, :until, if_blank: open_end)
+  target = parse_name(cells, :target)
+  start = parse_time(cells, :from, if_blank: open_start)
+  end = parse_time(cells, :until, if_blank: open_end)
   if start >= end { fail Problem.empty_span }
 
-  origin = Origin { file, line: reader.line }
   Record { kind, subject, target, span: Span { start, end }, origin }
 }
 
 // A name with a line break or an escape in it could forge lines of the report.
-fn parse_name(reader: csv.Reader, column: Column) -> Text {
-  name = cell(reader, column)
+fn parse_name(cells: Cells, column: Column) -> Text {
+  name = cells.get(column)
   if name.is_empty() or name.chars.any(char => char.is_unsafe_to_print()) {
     fail Problem.bad_name(column.name)
   }
@@ -120,12 +162,14 @@ fn parse_name(reader: csv.Reader, column: Column) -> Text {
   unicode.nfc(name)
 }
 
-fn parse_time(reader: csv.Reader, column: Column, if_blank: Instant) -> Instant {
-  text = cell(reader, column)
+fn parse_time(cells: Cells, column: Column, if_blank: Instant) -> Instant {
+  text = cells.get(column)
   if text.is_empty() { return if_blank }
   instants.parse(text) else fail Problem.bad_time(column.name)
 }
 
-fn cell(reader: csv.Reader, column: Column) -> Str {
-  unicode.trim(reader.get(column.name) else panic("the header was checked for every column"))
+fn Cells.get(self, column: Column) -> Str {
+  at = @headings.find_where(heading => heading == column.name)
+    else panic("the header was checked for every column")
+  unicode.trim(@row[at])
 }

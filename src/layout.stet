@@ -7,30 +7,35 @@ import ./spans { Instant, open_end, open_start }
 
 pub data Row { cells: List<Text> }
 
-// A file's first row, the names that it gives the columns, and the rows below it.
-pub spec data Sheet { header: Row, headings: Row, rows: List<Row> }
+// All of a file's rows, and the names of its columns.
+pub spec data Sheet { headings: Row, rows: List<Row> }
 
 // Says that these are the records in a file's text, with none left out, added or changed.
 pub spec fn are_records_in(records: [Record], file: Str, text: Str) -> Bool {
-  any sheet: Sheet {
-    sheet.has_cells(table_in(text))
-      and are_headings_of(sheet.headings.cells, sheet.header.cells)
-      and are_records_of(records, file, sheet.headings.cells, filled(sheet.rows))
-  }
+  any sheet: Sheet { sheet.gives(records, file, text) }
+}
+
+// The first row that isn't blank is the header, and each of the others is a record.
+pub spec fn Sheet.gives(self, records: [Record], file: Str, text: Str) -> Bool {
+  header = filled(@rows).first() else return false
+  have_cells(@rows, table_in(text))
+    and are_headings_of(@headings.cells, header.cells)
+    and are_records_of(records, file, @headings.cells, filled(@rows)[1..])
 }
 
 pub spec fn table_in(text: Str) -> List<List<List<u8>>> {
   csv.table_of(csv.without_bom(text, true), ',')
 }
 
-pub spec fn Sheet.has_cells(self, table: [List<List<u8>>]) -> Bool {
-  csv.has_same_cells([@header.cells] + @rows.map(row => row.cells), table)
+pub spec fn have_cells(rows: [Row], table: [List<List<u8>>]) -> Bool {
+  csv.has_same_cells(rows.map(row => row.cells), table)
 }
 
 pub spec fn are_headings_of(headings: [Text], header: [Text]) -> Bool {
-  headings.size == header.size
-    and every at, cell in header { headings[at] == unicode.trim(cell).lower_ascii() }
+  headings.size == header.size and every at, cell in header { headings[at] == heading_in(cell) }
 }
+
+pub spec fn heading_in(cell: Str) -> Text { unicode.trim(cell).lower_ascii() }
 
 pub spec fn filled(rows: [Row]) -> [Row] {
   last = rows.last() else return []
