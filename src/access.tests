@@ -1,3 +1,4 @@
+import tasks
 import ./helpers { Row, directory_of, row }
 import ./model { Draft, first_instant, is_reached, last_instant }
 
@@ -54,4 +55,25 @@ test "access agrees with the model at every instant" (drafts: List<Draft>) {
       }
     }
   }
+}
+
+// Returns how many roles Ann is granted. That takes about a megabyte, unless each pair of a shift
+// and a denial is given a chain, which takes a hundred.
+fn count_roles_in_little_memory(rows: [Row]) -> Int {
+  directory = directory_of(rows)
+  tasks.isolated(limits: tasks.Limits { memory: 16 << 20 }, () => roles_of(directory, "ann").size)
+}
+
+test "denials that beat no grant take no memory, however many shifts they cover" {
+  var rows: List<Row> = [row(:grant, :group("temps"), "badge", 0, 9_000)]
+  for at in 0..1_000 {
+    rows.push(row(:member, :person("ann"), "temps", 3 * at, 3 * at + 1))
+    rows.push(row(:deny, :group("temps"), "role {at}", 0, 9_000))
+  }
+
+  expect count_roles_in_little_memory(rows) == 1
+
+  // Now each of those roles is granted too, but only between two shifts.
+  for at in 0..1_000 { rows.push(row(:grant, :person("ann"), "role {at}", 1, 2)) }
+  expect count_roles_in_little_memory(rows) == 1_001
 }
