@@ -25,6 +25,11 @@ pub type Access {
       and @overruled.has(instant) == (covers(@grants, instant) and covers(@denials, instant))
   }
 
+  // Only denials that beat a grant are kept, so there are no more reasons than the report shows.
+  claim every denial in @denials {
+    any instant: Int { denial.span.has(instant) and covers(@grants, instant) }
+  }
+
 // Says that each reason is a real chain throughout its span, and that whenever any chain reaches
 // the person, there is a reason.
 pub spec fn explains(
