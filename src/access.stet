@@ -26,12 +26,24 @@ pub type Access {
   }
 
   // Only denials that beat a grant are kept, so there are no more reasons than the report shows.
-  claim every denial in @denials {
-    any instant: Int { denial.span.has(instant) and covers(@grants, instant) }
+  claim every denial in @denials { meets(denial, @grants) }
+
+// The roles and times for which rules are gathered.
+type Scope = everything | during(Map<Text, Timeline>)
+
+fn Scope.overlaps(self, role: Str, span: Span) -> Bool {
+  claim result == any instant: Int { span.has(instant) and @has(role, instant) }
+
+  :during(times) = self else {
+    prove @has(role, span.start)
+    return true
   }
 
-// Says that each reason is a real chain throughout its span, and that whenever any chain reaches
-// the person, there is a reason.
+  times.get(role) is some(time) and time.overlaps(span)
+}
+
+// Says that each reason is a real chain throughout its span, and that while the role is granted,
+// there is a reason whenever any chain reaches the person.
 pub spec fn explains(
   records: [Record],
   person: Str,
@@ -41,7 +53,9 @@ pub spec fn explains(
 ) -> Bool {
   (every reason in reasons { is_real(records, person, kind, role, reason) })
     and every instant: Int {
-      reaches(records, person, kind, role, instant) == covers(reasons, instant)
+      if reaches(records, person, :grant, role, instant) {
+        reaches(records, person, kind, role, instant) == covers(reasons, instant)
+      }
     }
 }
 
@@ -55,8 +69,12 @@ pub spec fn covers(reasons: [Reason], instant: Int) -> Bool {
   any reason in reasons { reason.span.has(instant) }
 }
 
-// Says that whenever a rule reaches the person, a reason ends in that very rule, and that no chain
-// to a reason's rule is shorter than its own.
+spec fn meets(denial: Reason, grants: [Reason]) -> Bool {
+  any instant: Int { denial.span.has(instant) and covers(grants, instant) }
+}
+
+// Says that whenever a rule reaches the person while the role is granted, a reason ends in that
+// very rule, and that no chain to a reason's rule is shorter than its own.
 pub spec fn lists_shortest_chains(
   records: [Record],
   person: Str,
@@ -65,7 +83,8 @@ pub spec fn lists_shortest_chains(
   reasons: [Reason],
 ) -> Bool {
   every chain: Chain, instant: Int {
-    if is_chain(records, person, chain.ids, kind, role, instant) {
+    if reaches(records, person, :grant, role, instant)
+        and is_chain(records, person, chain.ids, kind, role, instant) {
       stand_in_for(reasons, chain.ids, instant)
     }
   }
@@ -117,12 +136,15 @@ pub fn roles_of(directory: Directory, person: Str) -> Map<Text, Access> {
   claim every _, access in result { access.grants.size > 0 }
 
   stays = find_stays(directory, person)
-  grants = reasons_by_role(directory, stays, :grant)
-  denials = reasons_by_role(directory, stays, :deny)
-  proof reasons_explain(directory.records, person, stays, :grant, grants)
-  proof reasons_explain(directory.records, person, stays, :deny, denials)
-  proof reasons_are_shortest(directory.records, person, stays, :grant, grants)
-  proof reasons_are_shortest(directory.records, person, stays, :deny, denials)
+  grants = reasons_by_role(directory, stays, :grant, :everything)
+  proof reasons_explain(directory.records, person, stays, :grant, :everything, grants)
+  proof reasons_are_shortest(directory.records, person, stays, :grant, :everything, grants)
+
+  // A group may be denied thousands of roles that its members are never granted.
+  granted = scope_of(grants)
+  denials = reasons_by_role(directory, stays, :deny, granted)
+  proof reasons_explain(directory.records, person, stays, :deny, granted, denials)
+  proof reasons_are_shortest(directory.records, person, stays, :deny, granted, denials)
 
   var roles = Map<Text, Access>()
   for role, reasons in grants {
@@ -134,34 +156,64 @@ pub fn roles_of(directory: Directory, person: Str) -> Map<Text, Access> {
       is_settled(access, reasons_for(grants, name), reasons_for(denials, name))
     }
 
-    roles[role] = settle(reasons, denials.get(role) else [])
+    invariant every name, access in roles {
+      lists_shortest_chains(directory.records, person, :grant, name, access.grants)
+        and lists_shortest_chains(directory.records, person, :deny, name, access.denials)
+    }
+
+    access = settle(reasons, denials.get(role) else [])
+    proof order_is_immaterial(directory.records, person, :grant, role, reasons, access.grants)
+    spec denied = reasons_for(denials, role)
+    proof order_is_immaterial(directory.records, person, :deny, role, denied, access.denials)
+    roles[role] = access
   }
 
   roles
 }
 
+fn scope_of(reasons: Map<Text, List<Reason>>) -> Scope {
+  claim every role: Text, instant: Int {
+    result.has(role, instant) == covers(reasons_for(reasons, role), instant)
+  }
+
+  var times = Map<Text, Timeline>()
+  for role, listed in reasons { times[role] = time_covered(listed) }
+
+  :during(times)
+}
+
 // Grants and denials both come through here, so they travel through groups in the same way.
-fn reasons_by_role(directory: Directory, stays: [Stay], kind: Kind) -> Map<Text, List<Reason>> {
+fn reasons_by_role(
+  directory: Directory,
+  stays: [Stay],
+  kind: Kind,
+  scope: Scope,
+) -> Map<Text, List<Reason>> {
   proved require are_ordered(stays)
   claim come_from(directory.records, stays, kind, result)
-  claim every stay in stays { is_gathered(directory.records, stay, kind, result) }
+  claim every stay in stays { is_gathered(directory.records, stay, kind, scope, result) }
+  claim are_in_scope(result, scope)
   claim every _, listed in result { listed.size > 0 }
 
   var reasons = Map<Text, List<Reason>>()
   for at, stay in stays {
-    invariant every done in stays[..at] { is_gathered(directory.records, done, kind, reasons) }
+    invariant every done in stays[..at] {
+      is_gathered(directory.records, done, kind, scope, reasons)
+    }
 
     rules = directory.find(kind, stay.subject, stay.span)
     spec earlier = reasons
     for done, id in rules {
       invariant come_from(directory.records, stays, kind, reasons)
       invariant lists_more(reasons, earlier)
-      invariant every one in rules[..done] { is_listed(directory.records[one], one, stay, reasons) }
+      invariant every one in rules[..done] {
+        is_listed(directory.records[one], one, stay, scope, reasons)
+      }
 
       rule = directory.records[id]
-      reason = Reason { chain: chain_to(stays, at) + [id], span: stay.span.intersection(rule.span) }
-
-      add_reason(edit reasons, rule.target, reason)
+      span = stay.span.intersection(rule.span)
+      if not scope.overlaps(rule.target, span) { continue }
+      add_reason(edit reasons, rule.target, Reason { chain: chain_to(stays, at) + [id], span })
     }
   }
 
@@ -187,6 +239,7 @@ fn add_reason(edit reasons: Map<Text, List<Reason>>, role: Str, take reason: Rea
 }
 
 fn settle(take grants: List<Reason>, take denials: List<Reason>) -> Access {
+  proved require every denial in denials { meets(denial, grants) }
   claim is_settled(result, old grants, old denials)
 
   grants.sort_by(reason => reason.span.start)
@@ -201,8 +254,9 @@ fn settle(take grants: List<Reason>, take denials: List<Reason>) -> Access {
 fn time_covered(reasons: [Reason]) -> Timeline {
   claim every instant: Int { result.has(instant) == covers(reasons, instant) }
 
+  // A timeline grows fastest at its end.
   var covered = Timeline()
-  for reason in reasons { covered.add(reason.span) }
+  covered.add_all(reasons.map(reason => reason.span).sorted_by(span => span.start))
 
   covered
 }

@@ -4,6 +4,25 @@ spec fn reasons_for(reasons: Map<Text, List<Reason>>, role: Str) -> [Reason] {
   reasons.get(role) else []
 }
 
+spec fn Scope.has(self, role: Str, instant: Int) -> Bool {
+  :during(times) = self else return true
+  times.get(role) is some(time) and time.has(instant)
+}
+
+spec fn are_in_scope(reasons: Map<Text, List<Reason>>, scope: Scope) -> Bool {
+  every role: Text {
+    every reason in reasons_for(reasons, role) {
+      any instant: Int { reason.span.has(instant) and scope.has(role, instant) }
+    }
+  }
+}
+
+spec fn has_granted_time(records: [Record], person: Str, scope: Scope) -> Bool {
+  every role: Text, instant: Int {
+    if reaches(records, person, :grant, role, instant) { scope.has(role, instant) }
+  }
+}
+
 spec fn is_settled(access: Access, grants: [Reason], denials: [Reason]) -> Bool {
   is_permutation(access.grants, grants)
     and is_permutation(access.denials, denials)
@@ -54,15 +73,16 @@ spec fn lists_more(later: Map<Text, List<Reason>>, earlier: Map<Text, List<Reaso
   }
 }
 
-// Says that reasons end in the rule for all the time that it shares with the stay.
+// Says that reasons end in the rule for all the time that it shares with the stay and the scope.
 spec fn is_listed(
   rule: Record,
   id: RecordId,
   stay: Stay,
+  scope: Scope,
   reasons: Map<Text, List<Reason>>,
 ) -> Bool {
   every instant: Int {
-    if stay.span.has(instant) and rule.span.has(instant) {
+    if stay.span.has(instant) and rule.span.has(instant) and scope.has(rule.target, instant) {
       lists(reasons_for(reasons, rule.target), id, instant)
     }
   }
@@ -72,11 +92,12 @@ spec fn is_gathered(
   records: [Record],
   stay: Stay,
   kind: Kind,
+  scope: Scope,
   reasons: Map<Text, List<Reason>>,
 ) -> Bool {
   every id: RecordId {
     if records.get(id) is some(rule) and rule.kind == kind and rule.subject == stay.subject {
-      is_listed(rule, id, stay, reasons)
+      is_listed(rule, id, stay, scope, reasons)
     }
   }
 }
@@ -86,11 +107,13 @@ proof fn reasons_explain(
   person: Str,
   stays: [Stay],
   kind: Kind,
+  scope: Scope,
   reasons: Map<Text, List<Reason>>,
 ) {
   require are_justified(records, person, stays), are_complete(records, person, stays)
   require come_from(records, stays, kind, reasons)
-  require every stay in stays { is_gathered(records, stay, kind, reasons) }
+  require every stay in stays { is_gathered(records, stay, kind, scope, reasons) }
+  require has_granted_time(records, person, scope)
   claim every role: Text {
     explains(records, person, kind, role, reasons_for(reasons, role))
   }
@@ -99,11 +122,11 @@ proof fn reasons_explain(
     explains(records, person, kind, role, reasons_for(reasons, role))
   } by {
     prove every chain: Chain, instant: Int {
-      if is_chain(records, person, chain.ids, kind, role, instant) {
+      if scope.has(role, instant) and is_chain(records, person, chain.ids, kind, role, instant) {
         covers(reasons_for(reasons, role), instant)
       }
     } by {
-      rule_is_listed(records, person, stays, kind, reasons, role, chain.ids, instant)
+      rule_is_listed(records, person, stays, kind, scope, reasons, role, chain.ids, instant)
     }
 
     prove every reason in reasons_for(reasons, role) {
@@ -144,11 +167,13 @@ proof fn reasons_are_shortest(
   person: Str,
   stays: [Stay],
   kind: Kind,
+  scope: Scope,
   reasons: Map<Text, List<Reason>>,
 ) {
   require are_complete(records, person, stays), are_shortest(records, person, stays)
   require come_from(records, stays, kind, reasons)
-  require every stay in stays { is_gathered(records, stay, kind, reasons) }
+  require every stay in stays { is_gathered(records, stay, kind, scope, reasons) }
+  require has_granted_time(records, person, scope)
   claim every role: Text {
     lists_shortest_chains(records, person, kind, role, reasons_for(reasons, role))
   }
@@ -159,6 +184,7 @@ proof fn rule_is_listed(
   person: Str,
   stays: [Stay],
   kind: Kind,
+  scope: Scope,
   reasons: Map<Text, List<Reason>>,
   role: Str,
   chain: [RecordId],
@@ -166,6 +192,20 @@ proof fn rule_is_listed(
 ) {
   require are_complete(records, person, stays),
     is_chain(records, person, chain, kind, role, instant)
-  require every stay in stays { is_gathered(records, stay, kind, reasons) }
+  require every stay in stays { is_gathered(records, stay, kind, scope, reasons) }
+  require scope.has(role, instant)
   claim lists(reasons_for(reasons, role), chain[chain.size - 1], instant)
+}
+
+proof fn order_is_immaterial(
+  records: [Record],
+  person: Str,
+  kind: Kind,
+  role: Str,
+  reasons: [Reason],
+  sorted: [Reason],
+) {
+  require lists_shortest_chains(records, person, kind, role, reasons)
+  require is_permutation(sorted, reasons)
+  claim lists_shortest_chains(records, person, kind, role, sorted)
 }

@@ -26,5 +26,9 @@ proof fn parts_are_evidence(
 ) {
   require every reason in reasons { is_real(records, person, kind, role, reason) }
   require lists_shortest_chains(records, person, kind, role, reasons)
+  require every instant: Int {
+    if span.has(instant) { reaches(records, person, :grant, role, instant) }
+  }
+
   claim are_evidence(records, person, kind, role, parts_in(reasons, span), span)
 }

@@ -48,6 +48,15 @@ pub spec fn Timeline.has(self, instant: Int) -> Bool { any_has(@spans, instant) 
 
 pub fn Timeline.new() -> Timeline { Timeline { spans: [] } }
 
+pub fn Timeline.overlaps(self, span: Span) -> Bool {
+  claim result == any instant: Int { span.has(instant) and @has(instant) }
+
+  first = @spans.partition_point(known => known.end <= span.start)
+  known = @spans.get(first) else return false
+  prove if known.overlaps(span) { @has(max(known.start, span.start)) }
+  known.overlaps(span)
+}
+
 // Adds a span, joining it to any that it overlaps or touches.
 pub fn Timeline.add(edit self, span: Span) {
   claim every instant: Int {

@@ -58,3 +58,10 @@ run 'for (i = 0; i < 100000; i++) print "member,person,p" i ",team" i % 1000 ",2
 expect_lines 99900 'held "pay" from 2020-01-01 onward$'
 expect_lines 100 'was denied "pay" from 2022-01-01 until 2023-01-01$'
 expect_lines 100000 'held "role'
+
+echo "100,000 shifts in a group that's denied 500 other roles"
+run 'for (i = 0; i < 100000; i++) print "member,person,Ann,temps," at(i * 10) "," at(i * 10 + 6)
+     for (i = 0; i < 500; i++) print "deny,group,temps,role" i ",,\ngrant,person,Bo,role" i ",,"
+     print "grant,group,temps,badge,,"'
+expect_lines 100000 '^"Ann" held "badge"'
+expect_lines 0 'denied'
