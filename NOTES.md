@@ -7,6 +7,21 @@
 - **Are `Ann` and `ann` the same person?** The spec doesn't say. They're taken as two, since merging
   two people would invent access, and a warning points them out. The same goes for other names that
   look alike.
+- **Should other likely slips in a membership be warned of?** A misspelled group (`temp` for
+  `temps`), a person entered as a group, or a Cyrillic `А` in `Ann` can let someone miss a denial
+  with no warning. Warning of every group without rules or people would catch the first two, but
+  may be noisy on a real directory.
+- **Should a file have to end with a line break?** CSV doesn't ask for one, so it needn't. But a
+  file that's cut off just after its last comma then reads as a record with no end.
+- **May a cell in an ignored column run over several lines?** It may, as CSV allows. But a lone `"`
+  in the notes of two rows, such as a ditto mark, makes one cell of all that's between them, and a
+  denial there is lost with no warning. Refusing such cells would also refuse real notes.
+- **Should a file that's named twice be read once?** It's read twice, so its rules are listed twice.
+  The intervals are the same.
+- **Should a line of only spaces, or a blank row with too few cells, be skipped?** Below the header
+  it's refused, since it may be a row that was cut short.
+- **How large can a directory be?** The spec gives no size. Each person's groups are searched
+  afresh, so 100,000 people who each reach 2,000 groups take about 20 seconds.
 
 ## Rules that must always hold
 1. Nobody is shown holding a role at an instant when a denial reaches them, directly or through
@@ -25,10 +40,13 @@
 - A time with no UTC offset, or with a fraction of a second however small, is refused. A fraction
   that's all zeros is allowed. A leap second is read as the second after it.
 - People, groups and roles have separate names, so a person and a group may share one.
-- Spaces around a cell are dropped, and the two Unicode spellings of an accented letter are the
-  same. Headings, `kind` and `subject_type` may be in any case. Empty lines are skipped. So are
-  rows with only blank cells, though below the header they need as many cells as it has.
-- A name with a control character or a line break is refused. The report doubles a name's quotes.
+- Spaces around a cell's text are dropped, but a space outside a quoted cell's quotes is refused.
+- The two Unicode spellings of an accented letter are the same. Headings, `kind` and `subject_type`
+  may be in any case.
+- Empty lines are skipped. So are rows with only blank cells, though below the header they need as
+  many cells as it has.
+- A name with a control character, a line break or a mark that changes the direction of text is
+  refused. The report doubles a name's quotes.
 - Only the first mistake in the files is reported.
 - Under an interval, grants come before denials, each in order of start.
 - A denial is only shown for the time in which it beats a grant. A person who has records but is

@@ -52,17 +52,18 @@ ends the command quietly with 141.
 ## What's proved, and what's tested
 
 **Proved of reading** ([src/layout.stet](src/layout.stet) defines what a file says):
-- The header is the first row that isn't blank. It's accepted exactly when it has each of the six
-  columns once.
-- A file that's accepted gives one record for each later row that isn't blank, with that row's kind,
-  names and times. A row that says a valid record is never the reason for a refusal.
+- A file that's accepted gives one record for each row below the header that isn't blank, with that
+  row's kind, names and times.
+- The check of a header passes exactly when it has each of the six columns once. The check of a
+  row's kind, names and times never refuses a valid record.
 - A report is only printed once every file has been accepted, and it's worked out from all of their
   records and no others.
 
 This proof takes each time to be whatever the program's own parser makes of it. Of that parser it's
 proved that a timestamp with no fraction is accepted and means what RFC 3339 says, and that no
 written time is taken for an open end. Dates, and the refusal of other times, are only tested. So
-are line numbers, and that well-formed CSV is accepted.
+are line numbers, that a row with the wrong number of cells is refused, and that a good file is
+accepted as a whole.
 
 **Proved of the calculation,** for any records ([src/meaning.stet](src/meaning.stet) defines a chain,
 and [src/history.stet](src/history.stet) has the main claims):
@@ -92,7 +93,8 @@ order. With bad rows mixed in, the first has to be reported and nothing printed.
 The warning about names that look alike is tested on generated names. The other warnings, the
 quoting of names and the exit codes 2 and 3 are tested on fixed cases.
 [test/large.sh](test/large.sh) runs inputs of 100,000 to 250,000 records, each in about half a second
-or less.
+or less. Time and memory also grow with the groups that each membership leads to, even those with no
+rules: 10,000 shifts that each lead to 2,000 groups take about 10 seconds and 2 GB.
 
 The proofs rely on what Stet's CSV, Unicode, time and file libraries claim. Indexes and arithmetic
 that aren't proved safe are checked at run time, and everything is kept in memory.
