@@ -9,8 +9,8 @@ and prints the chains of records behind every interval.
 
 ## Records
 
-Each file is UTF-8 CSV with these six columns, once each and in any order. Other columns are ignored,
-and records may be spread over the files in any way.
+Each file is UTF-8 CSV with these six columns, once each and in any order. Other columns are
+ignored, and records may be spread over the files in any way.
 
 | Column | Holds |
 |-|-|
@@ -92,9 +92,11 @@ order. With bad rows mixed in, the first has to be reported and nothing printed.
 
 The warning about names that look alike is tested on generated names. The other warnings, the
 quoting of names and the exit codes 2 and 3 are tested on fixed cases.
-[test/large.sh](test/large.sh) runs inputs of 100,000 to 250,000 records, each in about half a second
-or less. Time and memory also grow with the groups that each membership leads to, even those with no
-rules: 10,000 shifts that each lead to 2,000 groups take about 10 seconds and 2 GB.
+[test/large.sh](test/large.sh) runs inputs of 100,000 to 250,000 records, each in about half a
+second or less.
+
+Time and memory grow with the groups that each membership leads to, even those with no rules:
+10,000 shifts that each lead to 2,000 groups take about 10 seconds and 2 GB.
 
 The proofs rely on what Stet's CSV, Unicode, time and file libraries claim. Indexes and arithmetic
 that aren't proved safe are checked at run time, and everything is kept in memory.
