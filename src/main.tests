@@ -242,3 +242,69 @@ test "a bad row anywhere stops the run, and the first one is reported" (
     expect run_on(written) == CommandResult { exit_code: 1, stderr: errors[0].1 }
   })
 }
+
+const noted_header = "kind,subject_type,subject,target,from,until,note\n"
+
+fn expect_stray_quote(line: Int, text: Str) {
+  with_tool(() => {
+    write_file("a.csv", text)
+    expect run_command("a.csv") == CommandResult {
+      exit_code: 1,
+      stderr: "roles: a.csv:{line}: a cell runs over several lines and seems to swallow a record, "
+        + "so look for a stray quote\n",
+    }
+  })
+}
+
+test "ditto marks that swallow a denial are refused" with scenarios {
+  expect_stray_quote(
+    2,
+    noted_header
+      + "grant,person,Ann,pay,,,\"\n"
+      + "deny,person,Ann,pay,2024-06-01,,left\n"
+      + "grant,person,Bo,pay,,,\"\n",
+  )
+}
+
+test "ditto marks in the first column are refused" with scenarios {
+  expect_stray_quote(
+    3,
+    "note,kind,subject_type,subject,target,from,until\r\n"
+      + "first,grant,person,Ann,pay,,\r\n"
+      + "\", DENY ,person,Ann,pay,2024-06-01,\r\n"
+      + "\",grant,person,Bo,pay,,\r\n",
+  )
+}
+
+test "a ditto mark in the header is refused" with scenarios {
+  expect_stray_quote(
+    1,
+    "kind,subject_type,subject,target,from,until,\"\n"
+      + "deny,person,Ann,pay,,,\"\n"
+      + "grant,person,Ann,pay,,,ok\n",
+  )
+}
+
+test "a real note may run over several lines, and speak of grants and denials" with scenarios {
+  with_tool(() => {
+    write_file(
+      "a.csv",
+      noted_header
+        + "grant,person,Ann,pay,,,\"New member of staff,\ngrant approved, do not deny\"\n"
+        + "deny,person,Ann,pay,2024-06-01,,\"review, deny\"\n",
+    )
+    expect run_command("a.csv") == CommandResult {
+      stdout: """
+        "Ann" held "pay" until 2024-06-01
+          granted until 2024-06-01 by
+            a.csv:2: person "Ann" is granted "pay" at all times
+        "Ann" was denied "pay" from 2024-06-01 onward
+          granted from 2024-06-01 onward by
+            a.csv:2: person "Ann" is granted "pay" at all times
+          denied from 2024-06-01 onward by
+            a.csv:4: person "Ann" is denied "pay" from 2024-06-01 onward
+
+        """,
+    }
+  })
+}
