@@ -1,0 +1,123 @@
+// Files with stray quotes in their notes, and files with real notes of several lines.
+import ./input { BadLine, parse_records }
+import ./records { Kind }
+
+const columns: List<Text> = ["kind", "subject_type", "subject", "target", "from", "until"]
+
+type Position = Int where 0 <= it <= 6
+
+table LineEnd | written: Str {
+  lf          | "\n"
+  cr_lf       | "\r\n"
+}
+
+// All of these are read as the kind.
+type Spelling = plain | capitals | padded | oddly_padded
+
+fn Spelling.of(self, kind: Kind) -> Text {
+  match self {
+    :plain => kind.name
+    :capitals => kind.name.upper_ascii()
+    :padded => " {kind.name}\t"
+    :oddly_padded => "\u{a0}{kind.name}\u{3000}"
+  }
+}
+
+table Note | written: Str   | has_stray_quote: Bool {
+  blank    | ""             | false
+  ditto    | "\""           | true
+  opening  | "\"as above"   | true
+  closing  | "as above\""   | true
+  quoted   | "\"Lee, Ann\"" | false
+  long     | "\"one\ntwo\"" | false
+}
+
+data NotedRow { kind: Kind, spelling: Spelling, note: Note }
+
+fn line_of(take cells: List<Text>, position: Position, note: Str, end: LineEnd) -> Text {
+  cells.insert(position, note)
+  cells.join(",") + end.written
+}
+
+test "stray quotes in the notes never make a record vanish" (
+  heading: Note,
+  rows: List<NotedRow>,
+  position: Position,
+  end: LineEnd,
+) {
+  var text = line_of(columns, position, heading.written, end)
+  for at, row in rows {
+    cells: List<Text> = [row.spelling.of(row.kind), "person", "Ann", "role{at}", "", ""]
+    text.add(line_of(cells, position, row.note.written, end))
+  }
+
+  records = parse_records("in.csv", text) catch _ {
+    expect heading.has_stray_quote or rows.any(row => row.note.has_stray_quote)
+    return
+  }
+
+  expect records.map(record => (record.kind, record.target))
+    == List.filled_by(rows.size, at => (rows[at].kind, "role{at}"))
+}
+
+table Cut | written: Str {
+  comma   | ","
+  lf      | "\n"
+  cr_lf   | "\r\n"
+  cr      | "\r"
+}
+
+table Words | written: Str {
+  nothing   | ""
+  before    | "grant approved"
+  after     | "do not deny"
+  longer    | "members"
+  quoted    | "\"\"deny\"\""
+  other_cut | "member;deny"
+}
+
+type Piece = kind(Kind, Spelling) | other(Words)
+
+fn Piece.written(self) -> Text {
+  match self {
+    :kind(kind, spelling) => spelling.of(kind)
+    :other(words) => words.written
+  }
+}
+
+// Returns the line that's blamed on a stray quote, or none if the file gives its one record.
+fn stray_quote_in(text: Str) -> Int? {
+  records = parse_records("in.csv", text) catch BadLine(e) {
+    expect e.problem.message().contains("look for a stray quote")
+    return e.line
+  }
+
+  expect records.map(record => (record.kind, record.target)) == [(:deny, "pay")]
+  none
+}
+
+test "a note is refused exactly if it has a line break, and a piece that's just a kind" (
+  first: Piece,
+  rest: List<(Cut, Piece)>,
+  position: Position,
+  end: LineEnd,
+) {
+  note = "\"{first.written()}{rest.map(((cut, piece)) => cut.written + piece.written()).join("")}\""
+  is_refused = rest.any(((cut, _)) => cut != :comma)
+    and (first is :kind(_, _) or rest.any(((_, piece)) => piece is :kind(_, _)))
+
+  denial: List<Text> = ["deny", "person", "Ann", "pay", "", ""]
+  in_header = "\n" + line_of(columns, position, note, end) + line_of(denial, position, "", end)
+  in_row = "\n" + line_of(columns, position, "", end) + line_of(denial, position, note, end)
+  expect stray_quote_in(in_header) == if is_refused { 2 } else { none }
+  expect stray_quote_in(in_row) == if is_refused { 3 } else { none }
+}
+
+test "a stray quote is blamed in any column, and before the row's other mistakes" {
+  row = each(
+    "\"deny\n\",person,Ann,pay,,",
+    "grant,person,\"Ann,pay,,\ndeny,person,Bo\",pay,,",
+    "grant,person,Ann,pay,,\"\ndeny,person,Ann,pay,\",",
+  )
+  expect stray_quote_in("{columns.join(",")}\n{row}\n") == 2
+}
