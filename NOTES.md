@@ -13,9 +13,6 @@
   may be noisy on a real directory.
 - **Should a file have to end with a line break?** CSV doesn't ask for one, so it needn't. But a
   file that's cut off just after its last comma then reads as a record with no end.
-- **May a cell in an ignored column run over several lines?** It may, as CSV allows. But a lone `"`
-  in the notes of two rows, such as a ditto mark, makes one cell of all that's between them, and a
-  denial there is lost with no warning. Refusing such cells would also refuse real notes.
 - **Should a file that's named twice be read once?** It's read twice, so its rules are listed twice.
   The intervals are the same.
 - **Should a line of only spaces, or a blank row with too few cells, be skipped?** Below the header
@@ -33,6 +30,7 @@
 5. Every interval is explained from start to end, by real records that link up and were in force.
 6. A record that can't be understood stops the run. It's never skipped or guessed at, since it could
    be a denial.
+7. Lone quotes in the notes never make a record vanish from a run that succeeds.
 
 ## Other rules
 - A span whose `until` isn't after its `from` is refused. Equal dates usually mean that the writer
@@ -47,7 +45,9 @@
   many cells as it has.
 - A name with a control character, a line break or a mark that changes the direction of text is
   refused. The report doubles a name's quotes.
-- Only the first mistake in the files is reported.
+- In the search for stray quotes, a line break is an LF or a CR, and spaces are any that Unicode has.
+- Only the first mistake in the files is reported. In one row, a swallowed record comes before a
+  wrong number of cells, a missing column or a bad value.
 - Under an interval, grants come before denials, each in order of start.
 - A denial is only shown for the time in which it beats a grant. A person who has records but is
   never reached by a grant gets one line that says so.

@@ -24,6 +24,11 @@ ignored, and records may be spread over the files in any way.
 June is `2024-06-01,2024-07-01`. Time is counted in whole seconds and printed in UTC, and a date
 means midnight UTC.
 
+A quoted note may run over several lines. But a stray `"` in the notes of two rows, such as a ditto
+mark, also makes one cell of all that's between them. So any cell with a line break, even in the
+header, is cut at its commas and line breaks. If a piece is just `member`, `grant` or `deny`, in any
+case and with any spaces around it, the file is refused at the line where that row begins.
+
 ## The report
 
 Each unindented line is one interval, sorted by person, role and time, so `grep '^"'` gives a

@@ -34,8 +34,8 @@ pub fn Entry.cells(self) -> List<Text> {
     :group(name) => ("group", name)
   }
 
-  // The note's second line looks like a denial, but isn't a row.
-  note = if @clutter == :with_long_note { "\"was:\ndeny,person,a,a,,,\"\"x\"\"\"" } else { "" }
+  // The note's second line has a row's commas, but no piece of it is a kind.
+  note = if @clutter == :with_long_note { "\"was:\ndenied,person,a,a,,,\"\"x\"\"\"" } else { "" }
   (from, until) = (@time(row.start), @time(row.end))
   if @spelling != :padded_capitals {
     return [row.kind.name, subject_type, subject, row.target, from, until, note]

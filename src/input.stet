@@ -6,6 +6,7 @@ import ./layout {
   Row, Sheet, are_headings_of, are_records_in, are_records_of, filled, have_cells, heading_in, says,
   table_in,
 }
+import ./quotes { swallows_record }
 import ./records { Kind, Origin, Record, Subject }
 import ./spans { Instant, Span, open_end, open_start }
 
@@ -18,6 +19,7 @@ data Cells { headings: [Text], row: [Text] }
 
 pub type Problem =
   | bad_csv(csv.ErrorKind)
+  | stray_quote
   | missing_column(Text)
   | bad_kind
   | bad_subject_type
@@ -30,6 +32,8 @@ pub data BadLine { line: Int, problem: Problem }
 pub fn Problem.message(self) -> Text {
   match self {
     :bad_csv(kind) => "{kind.message()}"
+    :stray_quote =>
+      "a cell runs over several lines and seems to swallow a record, so look for a stray quote"
     :missing_column(column) => "the header has no '{column}' column"
     :bad_kind => "'kind' must be member, grant or deny"
     :bad_subject_type => "'subject_type' must be person or group"
@@ -70,6 +74,7 @@ fn parse_rows(file: Str, text: Str) -> List<Record> {
   }
 
   spec header = Row { cells: reader.row }
+  if swallows_record(reader.row) { fail BadLine { line: reader.line, problem: :stray_quote } }
   headings = parse_header(reader.row) catch problem { fail BadLine { line: reader.line, problem } }
 
   var records = List<Record>()
@@ -79,6 +84,7 @@ fn parse_rows(file: Str, text: Str) -> List<Record> {
     invariant are_records_of(records, file, headings, filled(rows)[1..])
 
     spec rows = rows + [Row { cells: reader.row }]
+    if swallows_record(reader.row) { fail BadLine { line: reader.line, problem: :stray_quote } }
     if reader.row.size != headings.size {
       fail BadLine { line: reader.line, problem: :bad_csv(:wrong_cell_count) }
     }

@@ -125,6 +125,13 @@ test "nothing that the layout ignores changes what a file says" (
     + blank.repeat(blank_rows[1])
     + csv_line(cells)
     + blank.repeat(blank_rows[2])
+
+  // quotes.tests says which notes these are.
+  if swallows_record(cells) {
+    expect parse_records("in.csv", text) fails BadLine { problem: :stray_quote, .. }
+    return
+  }
+
   expect parse_records("in.csv", text) == [
     Record {
       kind: :deny,

@@ -1,6 +1,5 @@
 // Files with stray quotes in their notes, and files with real notes of several lines.
 import ./input { BadLine, parse_records }
-import ./records { Kind }
 
 const columns: List<Text> = ["kind", "subject_type", "subject", "target", "from", "until"]
 
