@@ -308,3 +308,19 @@ test "a real note may run over several lines, and speak of grants and denials" w
     }
   })
 }
+
+test "ditto marks in two columns can't turn a denial into headings" with scenarios {
+  expect_stray_quote(
+    1,
+    "note,kind,subject_type,subject,target,from,until,\"\n" + "\",deny,person,Ann,pay,,,\n",
+  )
+}
+
+test "ditto marks in four columns can't hide a denial in a cell of one line" with scenarios {
+  expect_stray_quote(
+    2,
+    "a,b,kind,subject_type,subject,target,from,until,c,d\n"
+      + "\",,deny,person,Ann,pay,,,\",\"\n"
+      + ",\",grant,person,Ann,pay,,,,\n",
+  )
+}
