@@ -59,6 +59,34 @@ test "stray quotes in the notes never make a record vanish" (
     == List.filled_by(rows.size, at => (rows[at].kind, "role{at}"))
 }
 
+// The harmful ways are too rare to be drawn, so this tries all the ways to put ditto marks in up to
+// two notes on each side of the header and of the rows.
+test "ditto marks in several columns never make a record vanish" {
+  (before, after, records) = (each(0..=2), each(0..=2), each(1..=2))
+  end = each(LineEnd.all)
+  notes = before + after
+  for marks in 0..1 << (notes * (records + 1)) {
+    var text = ""
+    for line in 0..=records {
+      var cells = columns
+      if line > 0 { cells = ["deny", "person", "Ann", "pay", "", ""] }
+      for note in 0..notes {
+        is_ditto = ((marks >> (line * notes + note)) & 1) == 1
+        cells.insert(if note < before { 0 } else { cells.size }, if is_ditto { "\"" } else { "" })
+      }
+
+      text.add(cells.join(",") + end.written)
+    }
+
+    found = parse_records("in.csv", text) catch _ {
+      expect marks != 0
+      continue
+    }
+
+    expect found.size == records
+  }
+}
+
 table Cut | written: Str {
   comma   | ","
   lf      | "\n"
