@@ -1,6 +1,14 @@
 # Notes
 
 ## Open questions about the spec
+- **May the search for stray quotes go beyond the owner's one rule?** That rule alone doesn't keep
+  rule 7 if there are several columns of notes. With the header
+  `note,kind,subject_type,subject,target,from,until,"` and the row `",deny,person,Ann,pay,,,`, the
+  cell that joins them is only a line break, and the denial becomes headings. So a row is also
+  refused if, with its lone quotes taken as plain text, it holds a record that would be lost: a line
+  that's as wide as a valid header, with a kind under `kind`. That only covers quotes that are alone
+  in their cells. Ones with text beside them, as in `"as above`, can still lose a record in this
+  way, if they're in different columns.
 - **Does "the chain of records behind them" mean every chain?** Nested groups can form exponentially
   many. The report lists every rule that applies, and for each rule and instant one shortest chain
   of memberships. A second route to the same rule at the same time isn't shown.

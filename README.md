@@ -27,7 +27,8 @@ means midnight UTC.
 A quoted note may run over several lines. But a stray `"` in the notes of two rows, such as a ditto
 mark, also makes one cell of all that's between them. So any cell with a line break, even in the
 header, is cut at its commas and line breaks. If a piece is just `member`, `grant` or `deny`, in any
-case and with any spaces around it, the file is refused at the line where that row begins.
+case and with any spaces around it, the file is refused at the line where that row begins. So is a
+file whose ditto marks lose a record by being in different columns.
 
 ## The report
 

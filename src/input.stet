@@ -6,7 +6,7 @@ import ./layout {
   Row, Sheet, are_headings_of, are_records_in, are_records_of, filled, have_cells, heading_in, says,
   table_in,
 }
-import ./quotes { swallows_record }
+import ./quotes { count_joined_records, rows_as_typed, swallows_record }
 import ./records { Kind, Origin, Record, Subject }
 import ./spans { Instant, Span, open_end, open_start }
 
@@ -74,7 +74,11 @@ fn parse_rows(file: Str, text: Str) -> List<Record> {
   }
 
   spec header = Row { cells: reader.row }
-  if swallows_record(reader.row) { fail BadLine { line: reader.line, problem: :stray_quote } }
+  typed_headings = headings_as_typed(reader.row)
+  if swallows_record(reader.row) or count_joined_records(reader.row, typed_headings) > 0 {
+    fail BadLine { line: reader.line, problem: :stray_quote }
+  }
+
   headings = parse_header(reader.row) catch problem { fail BadLine { line: reader.line, problem } }
 
   var records = List<Record>()
@@ -84,7 +88,10 @@ fn parse_rows(file: Str, text: Str) -> List<Record> {
     invariant are_records_of(records, file, headings, filled(rows)[1..])
 
     spec rows = rows + [Row { cells: reader.row }]
-    if swallows_record(reader.row) { fail BadLine { line: reader.line, problem: :stray_quote } }
+    if swallows_record(reader.row) or count_joined_records(reader.row, typed_headings) > 1 {
+      fail BadLine { line: reader.line, problem: :stray_quote }
+    }
+
     if reader.row.size != headings.size {
       fail BadLine { line: reader.line, problem: :bad_csv(:wrong_cell_count) }
     }
@@ -131,6 +138,14 @@ fn parse_header(header: [Text]) -> List<Text> {
   }
 
   headings
+}
+
+// Returns the name of each column if the header's ditto marks are taken as plain text, or no names
+// if that doesn't give a header.
+fn headings_as_typed(header: [Text]) -> List<Text> {
+  rows = rows_as_typed(header)
+  first = rows.first_where(row => not is_blank(row)) else return []
+  parse_header(first) catch _ { [] }
 }
 
 fn parse_record(cells: Cells, origin: Origin) -> Record {

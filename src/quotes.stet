@@ -11,6 +11,38 @@ pub fn swallows_record(row: [Text]) -> Bool {
   row.any(cell => has_line_break(cell) and has_kind(cell))
 }
 
+// Ditto marks in different columns can join rows with no kind in the cell that joins them. This
+// counts the whole records in a row of several lines, if its ditto marks are taken as plain text.
+pub fn count_joined_records(row: [Text], headings: [Text]) -> Int {
+  if not row.any(cell => has_line_break(cell)) { return 0 }
+  at = headings.find_where(heading => heading == "kind") else return 0
+  rows_as_typed(row).count(cells => cells.size == headings.size and is_kind(cells[at]))
+}
+
+// Splits a row wherever ditto marks may have joined cells or rows. Other cells stay whole.
+pub fn rows_as_typed(row: [Text]) -> List<List<Text>> {
+  var rows = List<List<Text>>(), cells = List<Text>()
+  for cell in row {
+    if not is_between_lone_quotes(cell) {
+      cells.push(cell)
+      continue
+    }
+
+    for at, line in cell.split('\n').list() {
+      if at > 0 { rows.push(replace(edit cells, [])) }
+      for piece in line.split(',') { cells.push(piece) }
+    }
+  }
+
+  rows.push(cells)
+  rows
+}
+
+fn is_between_lone_quotes(cell: Str) -> Bool {
+  pieces = cell.split_in(cuts)
+  pieces[0].is_blank() and pieces[pieces.size - 1].is_blank()
+}
+
 fn has_line_break(text: Str) -> Bool { text.bytes.find_in(line_breaks) is not none }
 
 fn has_kind(text: Str) -> Bool { text.split_in(cuts).any(is_kind) }

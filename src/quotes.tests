@@ -148,3 +148,29 @@ test "a stray quote is blamed in any column, and before the row's other mistakes
   )
   expect stray_quote_in("{columns.join(",")}\n{row}\n") == 2
 }
+
+test "real notes beside each other are read as they are, even if they look like ditto marks" {
+  long = each("\"one\ntwo\"", "\"\n\"", "\",,,,,,,,\n,,,,,,,,\"")
+  short = each("member", "\"review, deny\"", "\",deny,\"")
+  notes = each("{long},{short}", "{short},{long}")
+  (header, denial) = (columns.join(","), "deny,person,Ann,pay,,")
+  expect stray_quote_in("{header},{notes}\n{denial},,\n") is none
+  expect stray_quote_in("{header},a,b\n{denial},{notes}\n") is none
+}
+
+test "ditto marks that only swallow a blank row lose no record" {
+  expect stray_quote_in("note,{columns.join(",")}\n\",,,,,,\n\",deny,person,Ann,pay,,\n") is none
+}
+
+test "a real heading of several lines may split the header into two halves of one width" {
+  header = each(
+    "a,kind,subject_type,subject,\"\n\",member,target,from,until",
+    "a,kind,subject_type,subject,\",\n,\",member,target,from,until",
+  )
+  expect stray_quote_in("{header}\n,deny,person,Ann,,,pay,,\n") is none
+}
+
+test "ditto marks that join a blank row, the header and a record are refused" {
+  text = "\",\n\",{columns.join(",")},\"\n\",deny,person,Ann,pay,,,\n"
+  expect stray_quote_in(text) == 1
+}
