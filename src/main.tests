@@ -324,3 +324,51 @@ test "ditto marks in four columns can't hide a denial in a cell of one line" wit
       + ",\",grant,person,Ann,pay,,,,\n",
   )
 }
+
+// Ann is meant to be among the leavers too, but the last line gets that wrong.
+fn expect_missed_denial(membership: Str, warning: Str) {
+  with_tool(() => {
+    write_file(
+      "a.csv",
+      header + """
+        grant,person,Ann,pay,,
+        grant,person,Bo,pay,,
+        deny,group,Leavers,pay,,
+        member,person,Bo,Leavers,2024-01-01,
+        {membership}
+        """,
+    )
+    expect run_command("a.csv") == CommandResult {
+      stdout: """
+        "Ann" held "pay" at all times
+          granted at all times by
+            a.csv:2: person "Ann" is granted "pay" at all times
+        "Bo" held "pay" until 2024-01-01
+          granted until 2024-01-01 by
+            a.csv:3: person "Bo" is granted "pay" at all times
+        "Bo" was denied "pay" from 2024-01-01 onward
+          granted from 2024-01-01 onward by
+            a.csv:3: person "Bo" is granted "pay" at all times
+          denied from 2024-01-01 onward by
+            a.csv:5: person "Bo" is in group "Leavers" from 2024-01-01 onward
+            a.csv:4: group "Leavers" is denied "pay" at all times
+
+        """,
+      stderr: "roles: a.csv:6: warning: {warning}\n",
+    }
+  })
+}
+
+test "a denial that's missed because a group is misspelled is warned of" with scenarios {
+  expect_missed_denial(
+    "member,person,Ann,Leavrs,2024-06-01,",
+    `this membership has no effect, since group "Leavrs" has no rules and is in no group`,
+  )
+}
+
+test "a denial that's missed because a person is typed as a group is warned of" with scenarios {
+  expect_missed_denial(
+    "member,group,Ann,Leavers,2024-06-01,",
+    `this membership has no effect, since group "Ann" has no members`,
+  )
+}
