@@ -3,7 +3,7 @@ import server/scenarios { CommandResult, run_command, write_file }
 import ./audit { expect_true_chains }
 import ./exports { Entry, Export, Style, day, export }
 import ./helpers { Row }
-import ./model { Draft, first_instant, is_reached, last_instant }
+import ./model { Draft, first_instant, is_reached, last_instant, membership_warnings }
 import ./spans { open_end, open_start }
 
 const members: [u8] = embed "../example/members.csv"
@@ -371,4 +371,22 @@ test "a denial that's missed because a person is typed as a group is warned of" 
     "member,group,Ann,Leavers,2024-06-01,",
     `this membership has no effect, since group "Ann" has no members`,
   )
+}
+
+test "the warnings about memberships are the model's, and come after all others" (
+  drawn: List<Entry>,
+  styles: [Style; 3],
+) with scenarios {
+  entries = drawn.sorted_by(entry => entry.file)
+  rows = entries.map(entry => entry.draft.row())
+  written = export(entries, styles, at => entries[at].cells())
+  var expected = List<Text>()
+  for at, place in written.places {
+    for one in membership_warnings(rows, at) { expected.push("roles: {place}: warning: {one}") }
+  }
+
+  with_tool(() => {
+    printed = run_on(written).stderr.lines().map(line => "{line}")
+    expect printed == printed.filter(line => not line.contains("this membership")) + expected
+  })
 }

@@ -75,3 +75,23 @@ pub fn steps_to(rows: [Row], person: Str, instant: Int) -> Map<Subject, Int> {
 
   steps
 }
+
+// Returns the warnings about the membership at this position.
+pub fn membership_warnings(rows: [Row], at: Int) -> List<Text> {
+  var warnings = List<Text>()
+  if rows[at].kind != :member { return warnings }
+  for named in [rows[at].subject, :group(rows[at].target)] {
+    :group(group) = named else continue
+    first = rows.find_where(one => {
+      one.kind == :member and (one.subject == named or one.target == group)
+    })
+
+    has_members = rows.any(one => one.kind == :member and one.target == group)
+    is_subject = rows.any(one => one.subject == named)
+    if first != at or (has_members and is_subject) { continue }
+    reason = if has_members { "has no rules and is in no group" } else { "has no members" }
+    warnings.push("this membership has no effect, since group \"{group}\" {reason}")
+  }
+
+  warnings
+}

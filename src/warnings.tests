@@ -1,4 +1,5 @@
 import ./helpers { Row, directory_of, row }
+import ./model { Draft }
 
 fn warnings_for(rows: [Row]) -> List<Text> { find_warnings(directory_of(rows).records) }
 
@@ -118,4 +119,29 @@ test "a warning shows the characters that make a name differ" {
       `test:2: warning: role "sign<U+2013>off" is not the same as "sign-off"`,
       `test:2: warning: this denial has no effect, since role "sign<U+2013>off" is never granted`,
     ]
+}
+
+type Depth = Int where 1 <= it <= 5
+
+// Ann reaches a denial through a chain of groups, among other records. Then one link is mistyped.
+test "a misspelled group, or a person typed as one, never cuts off a denial in silence" (
+  others: List<Draft>,
+  depth: Depth,
+) {
+  var chain: List<Row> = [row(:member, :person("Ann"), "team 1", 0, 9)]
+  for level in 1..depth {
+    chain.push(row(:member, :group("team {level}"), "team {level + 1}", 0, 9))
+  }
+
+  at = each(0..depth)
+  chain[at] = each(
+    Row { ..chain[at], target: "taem {at + 1}" },
+    Row { ..chain[at], subject: :group(if at == 0 { "Ann" } else { "taem {at}" }) },
+  )
+  rules = [
+    row(:grant, :person("Ann"), "pay", 0, 9),
+    row(:deny, :group("team {depth}"), "pay", 0, 9),
+  ]
+  expect warnings_for(chain + rules + others.map(draft => draft.row()))
+    .any(one => one.starts_with("test:{at + 1}: warning: "))
 }
