@@ -15,10 +15,6 @@
 - **Are `Ann` and `ann` the same person?** The spec doesn't say. They're taken as two, since merging
   two people would invent access, and a warning points them out. The same goes for other names that
   look alike.
-- **Should other likely slips in a membership be warned of?** A misspelled group (`temp` for
-  `temps`), a person entered as a group, or a Cyrillic `А` in `Ann` can let someone miss a denial
-  with no warning. Warning of every group without rules or people would catch the first two, but
-  may be noisy on a real directory.
 - **Should a file have to end with a line break?** CSV doesn't ask for one, so it needn't. But a
   file that's cut off just after its last comma then reads as a record with no end.
 - **Should a file that's named twice be read once?** It's read twice, so its rules are listed twice.
@@ -39,6 +35,8 @@
 6. A record that can't be understood stops the run. It's never skipped or guessed at, since it could
    be a denial.
 7. Lone quotes in the notes never make a record vanish from a run that succeeds.
+8. A group that has members and is the subject of some record gets neither warning about a
+   membership that has no effect.
 
 ## Other rules
 - A span whose `until` isn't after its `from` is refused. Equal dates usually mean that the writer
@@ -56,6 +54,8 @@
 - In the search for stray quotes, a line break is an LF or a CR, and spaces are any that Unicode has.
 - Only the first mistake in the files is reported. In one row, a swallowed record comes before a
   wrong number of cells, a missing column or a bad value.
+- Warnings about memberships come in the order of the records, and a record's subject comes before
+  its target.
 - Under an interval, grants come before denials, each in order of start.
 - A denial is only shown for the time in which it beats a grant. A person who has records but is
   never reached by a grant gets one line that says so.

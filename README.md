@@ -44,11 +44,16 @@ every rule that applied, with a shortest chain of memberships that leads to it. 
         rules.csv:2: group "Finance" is granted "approve-payments" at all times
     "Ann" was denied "approve-payments" from 2024-06-01 until 2024-07-01
 
-Warnings on standard error point out likely misspellings: names that look alike, and denials of
-someone or something that no other record puts to use. Names look alike if they differ only by case,
-by invisible characters, or by the style of their spaces, dashes or quotes. They still count as
-different names, and the warning shows a character that's hard to see by its code, as in
-`"Ann<U+00A0>Lee"`.
+Warnings on standard error point out likely slips, and never change the report. They come in this
+order:
+- Names that look alike, which differ only by case, by invisible characters, or by the style of
+  their spaces, dashes or quotes. They still count as different names.
+- Denials of someone or something that no other record puts to use.
+- Memberships that have no effect, since a group has members but no rules and is in no group, or is
+  in a group but has no members. This looks at all the files together, and ignores times. A group is
+  warned of once, at the first membership that names it.
+
+A warning shows a character that's hard to see by its code, as in `"Ann<U+00A0>Lee"`.
 
 The exit code is 0 for a full report, even with warnings, 1 for a mistake in a file's header or
 records, 2 for a wrong command line or a file that can't be read as UTF-8, and 3 if the report
@@ -96,8 +101,9 @@ back. Its intervals are compared with a plain model, each file and line that it 
 the row that's there, and each rule has to be shown just once at each instant, with the chains in
 order. With bad rows mixed in, the first has to be reported and nothing printed.
 
-The warning about names that look alike is tested on generated names. The other warnings, the
-quoting of names and the exit codes 2 and 3 are tested on fixed cases.
+The warning about names that look alike is tested on generated names, and those about memberships
+against a plain model. The warnings about denials, the quoting of names and the exit codes 2 and 3
+are tested on fixed cases.
 [test/large.sh](test/large.sh) runs inputs of 100,000 to 250,000 records, each in about half a
 second or less.
 

@@ -85,6 +85,8 @@ test "a denial that's missed because of a hidden character is warned of" with sc
     expect outcome.stderr.lines() == [
       `roles: in:5: warning: group "barred<U+200B>" is not the same as "barred"`,
       `roles: in:6: warning: person "Ann<U+00A0>Lee" is not the same as "Ann Lee"`,
+      `roles: in:5: warning: this membership has no effect, since group "barred<U+200B>" `
+        + "has no rules and is in no group",
     ]
   })
 }

@@ -7,7 +7,7 @@ type Sort = person | group | role
 data Name { sort: Sort, text: Text }
 
 pub fn find_warnings(records: [Record]) -> List<Text> {
-  look_alikes(records) + idle_denials(records)
+  look_alikes(records) + idle_denials(records) + idle_memberships(records)
 }
 
 // Warns once for each name that looks like an earlier one, but isn't the same.
@@ -64,6 +64,31 @@ fn idle_denials(records: [Record]) -> List<Text> {
     for name in [subject_name(record.subject), target_name(record)] {
       if in_use.has(name) { continue }
       message = "this denial has no effect, since {describe(name)} {lack(name.sort)}"
+      warnings.push(warning(record.origin, message))
+    }
+  }
+
+  warnings
+}
+
+// Warns once for each group in a membership that has no members, or passes nothing on to them.
+fn idle_memberships(records: [Record]) -> List<Text> {
+  var with_members = Set<Text>(), subjects = Set<Text>()
+  for record in records {
+    if record.kind == :member { with_members.add(record.target) }
+    if record.subject is :group(group) { subjects.add(group) }
+  }
+
+  var warnings = List<Text>(), warned = Set<Text>()
+  for record in records {
+    if record.kind != :member { continue }
+    for name in [subject_name(record.subject), target_name(record)] {
+      if name.sort != :group or warned.has(name.text) { continue }
+      has_members = with_members.has(name.text)
+      if has_members and subjects.has(name.text) { continue }
+      warned.add(name.text)
+      reason = if has_members { "has no rules and is in no group" } else { lack(:group) }
+      message = "this membership has no effect, since {describe(name)} {reason}"
       warnings.push(warning(record.origin, message))
     }
   }

@@ -3,12 +3,20 @@ import ./model { Draft }
 
 fn warnings_for(rows: [Row]) -> List<Text> { find_warnings(directory_of(rows).records) }
 
+fn no_effect(line: Int, reason: Str) -> Text {
+  "test:{line}: warning: this membership has no effect, since {reason}"
+}
+
 test "a second spelling is reported once, and only among names of the same sort" {
   expect warnings_for([
     row(:member, :person("Ann"), "Staff", 0, 9),
     row(:member, :person("Bo"), "staff", 0, 9),
     row(:grant, :group("staff"), "ANN", 0, 9),
-  ]) == [`test:2: warning: group "staff" is not the same as "Staff"`]
+  ])
+    == [
+      `test:2: warning: group "staff" is not the same as "Staff"`,
+      no_effect(1, `group "Staff" has no rules and is in no group`),
+    ]
 }
 
 test "a denial that names something unused is reported" {
@@ -32,7 +40,11 @@ test "a person's second spelling is reported, even if it's an accented letter's 
   expect warnings_for([
     row(:grant, :person("Émile"), "pay", 0, 9),
     row(:member, :person("émile"), "barred", 0, 9),
-  ]) == [`test:2: warning: person "émile" is not the same as "Émile"`]
+  ])
+    == [
+      `test:2: warning: person "émile" is not the same as "Émile"`,
+      no_effect(2, `group "barred" has no rules and is in no group`),
+    ]
 }
 
 // Returns the characters that Unicode gives a property.
@@ -89,6 +101,12 @@ fn row_that_names(sort: Sort, name: Str) -> Row {
   }
 }
 
+// Gives each group a rule, so that every membership has an effect.
+fn with_rules(rows: [Row]) -> List<Row> {
+  memberships = rows.filter(one => one.kind == :member)
+  rows + memberships.map(one => row(:grant, :group(one.target), "pay", 0, 9))
+}
+
 test "two spellings that look alike are always warned of" (
   sort: Sort,
   first: List<Disguise>,
@@ -100,14 +118,14 @@ test "two spellings that look alike are always warned of" (
     name
   })
 
-  warnings = warnings_for(names.map(name => row_that_names(sort, name)))
+  warnings = warnings_for(with_rules(names.map(name => row_that_names(sort, name))))
   expect warnings.size == if names[0] == names[1] { 0 } else { 1 }
   expect warnings.all(one => one.starts_with("test:2: warning: {sort.name} "))
 }
 
 test "names that anyone can tell apart aren't warned of" {
   names = ["team 1 12", "team 11 2", "team 1-12", "C", "C++", "C#", "Rene", "Ren\u{e9}"]
-  expect warnings_for(names.map(name => row_that_names(:group, name))).is_empty()
+  expect warnings_for(with_rules(names.map(name => row_that_names(:group, name)))).is_empty()
 }
 
 test "a warning shows the characters that make a name differ" {
@@ -119,6 +137,32 @@ test "a warning shows the characters that make a name differ" {
       `test:2: warning: role "sign<U+2013>off" is not the same as "sign-off"`,
       `test:2: warning: this denial has no effect, since role "sign<U+2013>off" is never granted`,
     ]
+}
+
+test "a group is warned of once, at its first membership, and a subject before a target" {
+  expect warnings_for([
+    row(:deny, :group("Ann"), "pay", 0, 9),
+    row(:member, :group("Ann"), "Leavrs", 0, 9),
+    row(:member, :group("Ann"), "Leavrs", 0, 9),
+    row(:grant, :person("Leavrs"), "pay", 0, 9),
+  ])
+    == [
+      `test:1: warning: this denial has no effect, since group "Ann" has no members`,
+      no_effect(2, `group "Ann" has no members`),
+      no_effect(2, `group "Leavrs" has no rules and is in no group`),
+    ]
+}
+
+test "a group with members and any record of its own isn't warned of, whatever the times" {
+  expect warnings_for([
+    row(:member, :person("Ann"), "temps", 0, 1),
+    row(:grant, :person("Ann"), "pay", 0, 1),
+    each(
+      row(:grant, :group("temps"), "pay", 5, 9),
+      row(:deny, :group("temps"), "pay", 5, 9),
+      row(:member, :group("temps"), "temps", 5, 9),
+    ),
+  ]).is_empty()
 }
 
 type Depth = Int where 1 <= it <= 5
