@@ -104,8 +104,7 @@ order. With bad rows mixed in, the first has to be reported and nothing printed.
 The warning about names that look alike is tested on generated names, and those about memberships
 against a plain model. The warnings about denials, the quoting of names and the exit codes 2 and 3
 are tested on fixed cases.
-[test/large.sh](test/large.sh) runs inputs of 100,000 to 250,000 records, each in about half a
-second or less.
+[test/large.sh](test/large.sh) runs inputs of 100,000 to 250,000 records, each in under a second.
 
 Time and memory grow with the groups that each membership leads to, even those with no rules:
 10,000 shifts that each lead to 2,000 groups take about 10 seconds and 2 GB.

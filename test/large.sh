@@ -2,17 +2,19 @@
 # Runs the built program, $PROGRAM, on large inputs of awkward shapes whose answers are known.
 set -eu
 
-# Makes in.csv with an awk program, and writes the report to out.
+# Makes in.csv with an awk program, and writes the report to out and the warnings to warnings.
+# A second argument adds to the header.
 run() {
   awk 'function at(s) {
          return sprintf("2024-01-%02dT%02d:%02d:%02dZ", 1 + s / 86400, s / 3600 % 24, s / 60 % 60, s % 60)
        }
-       BEGIN { print "kind,subject_type,subject,target,from,until"; '"$1"' }' > in.csv
-  "$PROGRAM" in.csv > out
+       BEGIN { print "kind,subject_type,subject,target,from,until'"${2-}"'"; '"$1"' }' > in.csv
+  "$PROGRAM" in.csv > out 2> warnings || { cat warnings; exit 1; }
 }
 
+# Counts the lines that match in out, or in the file that's named third.
 expect_lines() {
-  found=$(grep -c -- "$2" out || true)
+  found=$(grep -c -- "$2" "${3-out}" || true)
   [ "$found" = "$1" ] || { echo "expected $1 lines with '$2', but found $found"; exit 1; }
 }
 
@@ -65,3 +67,10 @@ run 'for (i = 0; i < 100000; i++) print "member,person,Ann,temps," at(i * 10) ",
      print "grant,group,temps,badge,,"'
 expect_lines 100000 '^"Ann" held "badge"'
 expect_lines 0 'denied'
+
+echo "100,000 memberships with long notes, each between two groups that nothing else names"
+run 'for (i = 0; i < 100000; i++) print "member,group,a" i ",b" i ",,,\"new member,\nsee above\""
+     print "grant,person,Ann,pay,,,"' ',note'
+expect_lines 1 '^"Ann" held "pay" at all times$'
+expect_lines 100000 'group "a[0-9]*" has no members$' warnings
+expect_lines 100000 'group "b[0-9]*" has no rules and is in no group$' warnings
