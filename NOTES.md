@@ -9,20 +9,6 @@
   that's as wide as a valid header, with a kind under `kind`. That only covers quotes that are alone
   in their cells. Ones with text beside them, as in `"as above`, can still lose a record in this
   way, if they're in different columns.
-- **Does "the chain of records behind them" mean every chain?** Nested groups can form exponentially
-  many. The report lists every rule that applies, and for each rule and instant one shortest chain
-  of memberships. A second route to the same rule at the same time isn't shown.
-- **Are `Ann` and `ann` the same person?** The spec doesn't say. They're taken as two, since merging
-  two people would invent access, and a warning points them out. The same goes for other names that
-  look alike.
-- **Should a file have to end with a line break?** CSV doesn't ask for one, so it needn't. But a
-  file that's cut off just after its last comma then reads as a record with no end.
-- **Should a file that's named twice be read once?** It's read twice, so its rules are listed twice.
-  The intervals are the same.
-- **Should a line of only spaces, or a blank row with too few cells, be skipped?** Below the header
-  it's refused, since it may be a row that was cut short.
-- **How large can a directory be?** The spec gives no size. Each person's groups are searched
-  afresh, so 100,000 people who each reach 2,000 groups take about 20 seconds.
 
 ## Rules that must always hold
 1. Nobody is shown holding a role at an instant when a denial reaches them, directly or through
@@ -44,11 +30,14 @@
 - A time with no UTC offset, or with a fraction of a second however small, is refused. A fraction
   that's all zeros is allowed. A leap second is read as the second after it.
 - People, groups and roles have separate names, so a person and a group may share one.
+- `Ann` and `ann` are two people.
 - Spaces around a cell's text are dropped, but a space outside a quoted cell's quotes is refused.
 - The two Unicode spellings of an accented letter are the same. Headings, `kind` and `subject_type`
   may be in any case.
 - Empty lines are skipped. So are rows with only blank cells, though below the header they need as
-  many cells as it has.
+  many cells as it has. So there, a line of only spaces or a short blank row is refused.
+- A file needn't end with a line break.
+- A file that's named twice is read twice, so its rules are listed twice.
 - A name with a control character, a line break or a mark that changes the direction of text is
   refused. The report doubles a name's quotes.
 - In the search for stray quotes, a line break is an LF or a CR, and spaces are any that Unicode has.
@@ -56,6 +45,7 @@
   wrong number of cells, a missing column or a bad value.
 - Warnings about memberships come in the order of the records, and a record's subject comes before
   its target.
+- One shortest chain is shown for each rule and instant. A second route to the same rule isn't.
 - Under an interval, grants come before denials, each in order of start.
 - A denial is only shown for the time in which it beats a grant. A person who has records but is
   never reached by a grant gets one line that says so.

@@ -60,6 +60,20 @@ records, 2 for a wrong command line or a file that can't be read as UTF-8, and 3
 couldn't be written. With 1 or 2, no report is printed. A pipe that's closed early, as by `| head`,
 ends the command quietly with 141.
 
+## Limits
+
+- A file that was cut off can go unnoticed, since it needn't end with a line break. Rows may be
+  missing, and a row that's cut just after its last comma reads as a record with no end.
+- A misspelled person, such as `Ann` with a Cyrillic `А`, can miss a denial with no warning. So can
+  a membership that names the wrong group, if that group is in use too.
+- An honest note of several lines is refused if a piece of it is just `member`, `grant` or `deny`.
+  Reword the note, or put it on one line.
+- Stray quotes in different columns can still lose a record, if they have text beside them, as in
+  `"as above`, or if the rows that they join have the wrong number of cells.
+- Time and memory grow with the groups that each membership leads to, even those with no rules:
+  10,000 shifts that each lead to 2,000 groups take about 10 seconds and 2 GB, and 100,000 people
+  who each reach 2,000 groups take about 20 seconds.
+
 ## What's proved, and what's tested
 
 **Proved of reading** ([src/layout.stet](src/layout.stet) defines what a file says):
@@ -74,7 +88,9 @@ This proof takes each time to be whatever the program's own parser makes of it. 
 proved that a timestamp with no fraction is accepted and means what RFC 3339 says, and that no
 written time is taken for an open end. Dates, and the refusal of other times, are only tested. So
 are line numbers, that a row with the wrong number of cells is refused, and that a good file is
-accepted as a whole.
+accepted as a whole. The proof takes the rows as CSV gives them, so the search for stray quotes is
+only tested too: on generated notes, and on every way to put ditto marks in up to four columns of a
+small file.
 
 **Proved of the calculation,** for any records ([src/meaning.stet](src/meaning.stet) defines a chain,
 and [src/history.stet](src/history.stet) has the main claims):
@@ -105,9 +121,6 @@ The warning about names that look alike is tested on generated names, and those 
 against a plain model. The warnings about denials, the quoting of names and the exit codes 2 and 3
 are tested on fixed cases.
 [test/large.sh](test/large.sh) runs inputs of 100,000 to 250,000 records, each in under a second.
-
-Time and memory grow with the groups that each membership leads to, even those with no rules:
-10,000 shifts that each lead to 2,000 groups take about 10 seconds and 2 GB.
 
 The proofs rely on what Stet's CSV, Unicode, time and file libraries claim. Indexes and arithmetic
 that aren't proved safe are checked at run time, and everything is kept in memory.
