@@ -1,14 +1,7 @@
 # Notes
 
 ## Open questions about the spec
-- **May the search for stray quotes go beyond the owner's one rule?** That rule alone doesn't keep
-  rule 7 if there are several columns of notes. With the header
-  `note,kind,subject_type,subject,target,from,until,"` and the row `",deny,person,Ann,pay,,,`, the
-  cell that joins them is only a line break, and the denial becomes headings. So a row is also
-  refused if, with its lone quotes taken as plain text, it holds a record that would be lost: a line
-  that's as wide as a valid header, with a kind under `kind`. That only covers quotes that are alone
-  in their cells. Ones with text beside them, as in `"as above`, can still lose a record in this
-  way, if they're in different columns.
+None.
 
 ## Rules that must always hold
 1. Nobody is shown holding a role at an instant when a denial reaches them, directly or through
@@ -23,6 +16,12 @@
 7. Lone quotes in the notes never make a record vanish from a run that succeeds.
 8. A group that has members and is the subject of some record gets neither warning about a
    membership that has no effect.
+9. Asking never changes the facts: for the people, roles and instants asked about, held and denied
+   are exactly as in the full report, and no other interval is shown.
+10. Among those, a conflict is shown at exactly the instants when the person held both roles, and
+    each role is explained from start to end.
+11. A misspelling never passes for a clean audit: a question about a person or a role that no record
+    names gets no report.
 
 ## Other rules
 - A span whose `until` isn't after its `from` is refused. Equal dates usually mean that the writer
@@ -40,6 +39,10 @@
 - A file that's named twice is read twice, so its rules are listed twice.
 - A name with a control character, a line break or a mark that changes the direction of text is
   refused. The report doubles a name's quotes.
+- Ditto marks in different columns can join two rows by a cell that holds no kind. So a row is also
+  refused if, with its lone quotes taken as plain text, it holds a record that would be lost: a line
+  that's as wide as a valid header, with a kind under `kind`. This only covers quotes that are alone
+  in their cells, in rows with the right number of cells, as README.md's limits say.
 - In the search for stray quotes, a line break is an LF or a CR, and spaces are any that Unicode has.
 - Only the first mistake in the files is reported. In one row, a swallowed record comes before a
   wrong number of cells, a missing column or a bad value.
@@ -49,3 +52,10 @@
 - Under an interval, grants come before denials, each in order of start.
 - A denial is only shown for the time in which it beats a grant. A person who has records but is
   never reached by a grant gets one line that says so.
+- In an answer to a question, chains keep the full report's order, even if they're cut to one start.
+- Spaces around an option's time are dropped, as in a record.
+- The word after `--person` or `--role`, and the two after `--conflict`, are names even if they start
+  with a dash.
+- A name that no record could have, such as a blank one, is reported like any other that no record
+  names. That message comes after the warnings, and doubles a name's quotes.
+- The roles of a conflict are looked for in the order typed, not the order printed.
