@@ -5,12 +5,18 @@ import ./model { first_instant, last_instant, steps_to }
 import ./records { Kind, Subject }
 import ./spans { open_end, open_start }
 
-data When { start: Int, end: Int }
+pub data When { start: Int, end: Int }
 
 // `links` has the positions of the rows that the chain cites.
-data Chain { kind: Kind, when: When, links: List<Int> = [] }
+pub data Chain { kind: Kind, when: When, links: List<Int> = [] }
 
-data Interval { person: Text, role: Text, is_denied: Bool, when: When, chains: List<Chain> = [] }
+pub data Interval {
+  person: Text,
+  role: Text,
+  is_denied: Bool,
+  when: When,
+  chains: List<Chain> = [],
+}
 
 fn When.has(self, instant: Int) -> Bool { @start <= instant < @end }
 
@@ -63,7 +69,7 @@ fn read_chain(line: Str) -> Chain {
   Chain { kind: :deny, when: read_when(when) }
 }
 
-fn read_report(printed: Str, rows: [Row], places: [Text]) -> List<Interval> {
+pub fn read_report(printed: Str, rows: [Row], places: [Text]) -> List<Interval> {
   var intervals = List<Interval>()
   for line in printed.lines() {
     if line.strip_prefix("  ") is some(indented) {

@@ -4,7 +4,8 @@ import ./access {
   Access, Reason, covers, explains, is_real, lists_shortest_chains, roles_of, stand_in_for,
 }
 import ./meaning { Chain, is_chain, reaches }
-import ./periods { Period, are_in_order, is_layout_of, parts_in, periods_of }
+import ./periods { Period, are_in_order, is_layout_of, is_shown, parts_in, periods_of }
+import ./question { Question }
 import ./records { Directory, Kind, Record }
 import ./spans { Span }
 
@@ -12,12 +13,15 @@ part history_proofs
 
 pub data RoleHistory { role: Text, periods: List<Period> }
 
-// Returns each role that is ever granted to the person, in order of name.
-pub fn history_of(directory: Directory, person: Str) -> List<RoleHistory> {
+// Returns each role that is granted to the person in the window, in order of name.
+pub fn history_of(directory: Directory, person: Str, question: Question) -> List<RoleHistory> {
   claim terminates
-  claim every history in result { is_right(directory.records, person, history) }
+  claim every history in result {
+    is_right(directory.records, person, question.window, history)
+  }
+
   claim every role: Text, instant: Int {
-    if reaches(directory.records, person, :grant, role, instant) {
+    if question.window.has(instant) and reaches(directory.records, person, :grant, role, instant) {
       any history in result { history.role == role }
     }
   }
@@ -29,26 +33,25 @@ pub fn history_of(directory: Directory, person: Str) -> List<RoleHistory> {
   roles = roles_of(directory, person)
   names = roles.keys().sorted()
   var histories = List<RoleHistory>()
-  for done, role in names {
-    invariant histories.size == done and every at in 0..done { histories[at].role == names[at] }
-
-    history = RoleHistory { role, periods: periods_of(roles[role]) }
-    proof layout_is_right(directory.records, person, roles[role], history)
+  for role in names {
+    history = RoleHistory { role, periods: periods_of(roles[role], question.window) }
+    if history.periods.is_empty() { continue }
+    proof layout_is_right(directory.records, person, roles[role], question.window, history)
     histories.push(history)
   }
 
   histories
 }
 
-// Says that the periods are in order, that each is true, and that no granted time is left out.
-spec fn is_right(records: [Record], person: Str, history: RoleHistory) -> Bool {
+// Says that the periods are in order, that each is true, and that they show all the granted time in
+// the window and no other.
+spec fn is_right(records: [Record], person: Str, window: Span, history: RoleHistory) -> Bool {
   history.periods.size > 0
     and are_in_order(history.periods)
     and (every period in history.periods { is_true(records, person, history.role, period) })
     and every instant: Int {
-      if reaches(records, person, :grant, history.role, instant) {
-        any period in history.periods { period.span.has(instant) }
-      }
+      is_shown(history.periods, instant)
+        == (window.has(instant) and reaches(records, person, :grant, history.role, instant))
     }
 }
 

@@ -1,19 +1,23 @@
 part of history
 
-proof fn layout_is_right(records: [Record], person: Str, access: Access, history: RoleHistory) {
+proof fn layout_is_right(
+  records: [Record],
+  person: Str,
+  access: Access,
+  window: Span,
+  history: RoleHistory,
+) {
   require explains(records, person, :grant, history.role, access.grants)
   require explains(records, person, :deny, history.role, access.denials)
   require lists_shortest_chains(records, person, :grant, history.role, access.grants)
   require lists_shortest_chains(records, person, :deny, history.role, access.denials)
-  require access.grants.size > 0, is_layout_of(history.periods, access)
-  claim is_right(records, person, history)
+  require history.periods.size > 0, is_layout_of(history.periods, access, window)
+  claim is_right(records, person, window, history)
 
   prove every period in history.periods { is_true(records, person, history.role, period) } by {
     parts_are_evidence(records, person, :grant, history.role, access.grants, period.span)
     parts_are_evidence(records, person, :deny, history.role, access.denials, period.span)
   }
-
-  prove covers(access.grants, access.grants[0].span.start)
 }
 
 proof fn parts_are_evidence(

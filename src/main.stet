@@ -2,10 +2,14 @@
 import cli
 import io
 import system
+import unicode
 import ./input
+import ./instants
 import ./layout { are_records_in }
+import ./question { Question }
 import ./records { Directory, Origin, Record }
 import ./report
+import ./spans { Instant, Span, open_end, open_start }
 import ./warnings
 
 // Prints when each person held each role, and the chains of records behind that.
@@ -14,14 +18,40 @@ import ./warnings
 // subject, target (a group or a role), from and until. A time is a date such as 2024-03-31, a
 // timestamp such as 2024-03-31T09:30:00Z, or blank for an open end. A span includes its from and
 // excludes its until.
-data Options { files: Files }
+//
+// The options narrow the report, and may be combined. An empty answer is "nothing found".
+data Options {
+  files: Files,
+  from: Text?,   // show only this time and later
+  until: Text?,  // show only what's before this time
+}
 
 type Files = List<cli.File> where it.size > 0
 
-Options is cli.Cli { files as "FILE" }
+Options is cli.Cli {
+  files as "FILE", from as "--from TIME", until as "--until TIME"
+}
 
 // Each holds the message for the user.
-type Failure = bad_record(Text) | read_failed(Text) | write_failed(Text)
+type Failure = bad_question(Text) | bad_record(Text) | read_failed(Text) | write_failed(Text)
+
+fn parse_question(options: Options) -> Question {
+  start = parse_time("--from", options.from, if_absent: open_start)
+  end = parse_time("--until", options.until, if_absent: open_end)
+  if start >= end {
+    fail Failure.bad_question("--until must be later than --from, since a period excludes its end")
+  }
+
+  Question { window: Span { start, end } }
+}
+
+fn parse_time(option: Str, given: Text?, if_absent: Instant) -> Instant {
+  text = given else return if_absent
+  instants.parse(unicode.trim(text)) else fail Failure.bad_question(
+    "{option} must be a date such as 2024-03-31, "
+      + "or a time in whole seconds such as 2024-03-31T09:30:00Z"
+  )
+}
 
 fn read_records(file: cli.File) -> List<Record> {
   claim if succeeds {
@@ -55,13 +85,25 @@ fn read_files(files: [cli.File]) -> List<Record> {
   records
 }
 
-fn print_report(directory: Directory, people: [Text]) {
+fn print_report(directory: Directory, people: [Text], question: Question) {
   claim if succeeds {
-    io.printed() == people.flat_map(person => report.describe_person(directory, person).bytes)
+    found = people.flat_map(person => report.describe_person(directory, person, question).bytes)
+    if found.size == 0 and not question.is_full_report() {
+      io.printed() == report.nothing_found.bytes
+    } else {
+      io.printed() == found
+    }
   }
 
   io.with_stdout(add => {
-    for person in people { add(report.describe_person(directory, person)) }
+    var is_empty = true
+    for person in people {
+      text = report.describe_person(directory, person, question)
+      if not text.is_empty() { is_empty = false }
+      add(text)
+    }
+
+    if is_empty and not question.is_full_report() { add(report.nothing_found) }
   }) catch e {
     fail Failure.write_failed("the report is incomplete: {e}")
   }
@@ -69,7 +111,7 @@ fn print_report(directory: Directory, people: [Text]) {
 
 fn run(options: Options) {
   // A report is only printed from all the records of all the files, and it's about everyone.
-  claim before print_report(indexed, people) {
+  claim before print_report(indexed, people, _) {
     people == indexed.people() and any read_files(files) returned all_records {
       identical(files, options.files) and is_permutation(indexed.records, all_records)
     }
@@ -78,10 +120,11 @@ fn run(options: Options) {
   claim if succeeds { print_report returned _ }
   claim never uses Stdout except [print_report]
 
+  question = parse_question(options)
   records = read_files(options.files)
   for warning in warnings.find_warnings(records) { io.print_error("roles: {warning}") }
   directory = Directory(records)
-  print_report(directory, directory.people())
+  print_report(directory, directory.people(), question)
 }
 
 fn report_error(exit_code: u8, message: Str) -> u8 {
@@ -93,11 +136,11 @@ fn main() -> u8 {
   claim if result == 0 { run returned _ or cli.read<Options> failed _ }
   claim if run failed _ { result != 0 }
 
-  options = cli.read<Options>("roles") catch e { return cli.report(e) }
+  options = cli.read<Options>("roles", reject_repeats: true) catch e { return cli.report(e) }
   run(options) catch failure {
     return match failure {
       :bad_record(message) => report_error(1, message)
-      :read_failed(message) => report_error(2, message)
+      :bad_question(message) | :read_failed(message) => report_error(2, message)
       :write_failed(message) => report_error(3, message)
     }
   }

@@ -1,6 +1,7 @@
 // These tests run the real main on a simulated machine.
 import server/scenarios { CommandResult, run_command, write_file }
-import ./audit { expect_true_chains }
+import ./answers { Asked }
+import ./audit { expect_true_chains, read_report }
 import ./exports { Entry, Export, Style, day, export }
 import ./helpers { Row }
 import ./model { Draft, first_instant, is_reached, last_instant, membership_warnings }
@@ -154,9 +155,9 @@ test "the printed intervals are the model's" (drafts: List<Draft>) with scenario
   })
 }
 
-fn run_on(written: Export) -> CommandResult {
+fn run_on(written: Export, options: Str = "") -> CommandResult {
   for file in written.files { write_file(file.name, file.text) }
-  run_command(written.files.map(file => file.name).join(" "))
+  run_command(written.files.map(file => file.name).join(" ") + options)
 }
 
 fn expect_model_report(entries: [Entry], styles: [Style; 3]) {
@@ -391,4 +392,144 @@ test "the warnings about memberships are the model's, and come after all others"
     printed = run_on(written).stderr.lines().map(line => "{line}")
     expect printed == printed.filter(line => not line.contains("this membership")) + expected
   })
+}
+
+const office = """
+  kind,subject_type,subject,target,from,until
+  member,person,Ann,Payables,2024-01-01,2025-01-01
+  member,group,Payables,Finance,2024-03-01,
+  grant,group,Finance,pay,,
+  member,person,Ann,Leave,2024-06-01,2024-07-01
+  deny,group,Leave,pay,,
+  grant,person,Bo,pay,,2024-04-01
+  grant,person,Cy,mail,,
+  member,person,Di,Leave,,
+  """
+
+fn expect_answer(records: Str, arguments: Str, answer: Str) {
+  with_tool(() => {
+    write_file("a.csv", records)
+    expect run_command(arguments) == CommandResult { stdout: "{answer}\n" }
+  })
+}
+
+test "intervals and chains are cut to the period, and records keep their own times" with scenarios {
+  expect_answer(
+    office,
+    each(
+      "--from 2024-04-01 --until 2024-06-15T12:00:00+02:00 a.csv",
+      "--until 2024-06-15T10:00:00.000Z a.csv --from ' 2024-04-01\u{a0}'",
+    ),
+    """
+      "Ann" held "pay" from 2024-04-01 until 2024-06-01
+        granted from 2024-04-01 until 2024-06-01 by
+          a.csv:2: person "Ann" is in group "Payables" from 2024-01-01 until 2025-01-01
+          a.csv:3: group "Payables" is in group "Finance" from 2024-03-01 onward
+          a.csv:4: group "Finance" is granted "pay" at all times
+      "Ann" was denied "pay" from 2024-06-01 until 2024-06-15T10:00:00Z
+        granted from 2024-06-01 until 2024-06-15T10:00:00Z by
+          a.csv:2: person "Ann" is in group "Payables" from 2024-01-01 until 2025-01-01
+          a.csv:3: group "Payables" is in group "Finance" from 2024-03-01 onward
+          a.csv:4: group "Finance" is granted "pay" at all times
+        denied from 2024-06-01 until 2024-06-15T10:00:00Z by
+          a.csv:5: person "Ann" is in group "Leave" from 2024-06-01 until 2024-07-01
+          a.csv:6: group "Leave" is denied "pay" at all times
+      "Cy" held "mail" from 2024-04-01 until 2024-06-15T10:00:00Z
+        granted from 2024-04-01 until 2024-06-15T10:00:00Z by
+          a.csv:8: person "Cy" is granted "mail" at all times
+      """,
+  )
+}
+
+test "chains that are cut to the same start keep the full report's order" with scenarios {
+  expect_answer(
+    header + """
+      grant,person,Ann,pay,2024-02-01,
+      member,person,Ann,Staff,2024-01-01,
+      grant,group,Staff,pay,,
+      """,
+    "--from 2024-03-01 a.csv",
+    """
+      "Ann" held "pay" from 2024-03-01 onward
+        granted from 2024-03-01 onward by
+          a.csv:3: person "Ann" is in group "Staff" from 2024-01-01 onward
+          a.csv:4: group "Staff" is granted "pay" at all times
+        granted from 2024-03-01 onward by
+          a.csv:2: person "Ann" is granted "pay" from 2024-02-01 onward
+      """,
+  )
+}
+
+test "even the widest period is a question, and only a question finds nothing" with scenarios {
+  with_tool(() => {
+    write_file("a.csv", header)
+    expect run_command("a.csv") == CommandResult {}
+    expect run_command(each("--from 0000-01-01", "--until 9999-12-31T23:59:59Z") + " a.csv")
+      == CommandResult { stdout: "nothing found\n" }
+  })
+}
+
+// The file is missing, so the message would be another if it were read first.
+fn expect_refused(options: Str, message: Str) {
+  with_tool(() => {
+    expect run_command("gone.csv {options}")
+      == CommandResult { exit_code: 2, stderr: "roles: {message}\n" }
+  })
+}
+
+test "a time that's blank, or that no record could have, is refused" with scenarios {
+  option = each("--from", "--until")
+  time = each("", " ", "2024-02-30", "2024-01-01T10:00:00", "2024-01-01T10:00:00.5Z")
+  expect_refused(
+    "{option} '{time}'",
+    "{option} must be a date such as 2024-03-31, "
+      + "or a time in whole seconds such as 2024-03-31T09:30:00Z",
+  )
+}
+
+test "a period has to end after it starts" with scenarios {
+  expect_refused(
+    "--from 2024-04-01 --until " + each("2024-04-01", "2024-04-01T02:00:00+02:00", "2024-03-01"),
+    "--until must be later than --from, since a period excludes its end",
+  )
+}
+
+test "an end of the period can't be given twice" with scenarios {
+  option = each("--from", "--until")
+  expect_refused("{option} 2024-04-01 {option} 2024-04-01", "{option} was given twice (see --help)")
+}
+
+fn expect_model_answer(entries: [Entry], styles: [Style; 3], asked: Asked) {
+  rows = entries.map(entry => entry.draft.row())
+  written = export(entries, styles, at => entries[at].cells())
+  with_tool(() => {
+    full = run_on(written)
+    expected = asked.answer(read_report(full.stdout, rows, written.places))
+    outcome = run_on(written, asked.options())
+    expect outcome.exit_code == 0 and outcome.stderr == full.stderr
+    if asked.options().is_empty() {
+      expect outcome == full
+    } else if expected.is_empty() {
+      expect outcome.stdout == "nothing found\n"
+    } else {
+      expect read_report(outcome.stdout, rows, written.places) == expected
+      expect not outcome.stdout.contains("never granted")
+    }
+  })
+}
+
+test "an answer is what the full report says about the question" (
+  entries: List<Entry>,
+  styles: [Style; 3],
+  asked: Asked,
+) with scenarios {
+  expect_model_answer(entries, styles, asked)
+}
+
+test "an answer about a crowded world is what the full report says" (
+  entries: [Entry; 32],
+  styles: [Style; 3],
+  asked: Asked,
+) with scenarios {
+  expect_model_answer(entries, styles, asked)
 }

@@ -60,29 +60,33 @@ pub spec fn parts_in(reasons: [Reason], span: Span) -> [Reason] {
   earlier + [Reason { ..last, span: span.intersection(last.span) }]
 }
 
-pub spec fn is_layout_of(periods: [Period], access: Access) -> Bool {
+pub spec fn is_layout_of(periods: [Period], access: Access, window: Span) -> Bool {
   are_in_order(periods)
     and (every period in periods { period.is_from(access) and period.is_explained() })
-    and (every span in access.held.spans { has_period(periods, :held, span) })
-    and every span in access.overruled.spans { has_period(periods, :overruled, span) }
+    and every instant: Int {
+      is_shown(periods, instant) == (window.has(instant) and covers(access.grants, instant))
+    }
 }
 
 spec fn Period.is_from(self, access: Access) -> Bool {
   timeline = if @outcome == :held { access.held } else { access.overruled }
-  timeline.spans.has(@span)
+  (every instant: Int {
+    if @span.has(instant) { timeline.has(instant) }
+  })
     and @grants == parts_in(access.grants, @span)
     and @denials == parts_in(access.denials, @span)
 }
 
-spec fn has_period(periods: [Period], outcome: Outcome, span: Span) -> Bool {
-  any period in periods { period.outcome == outcome and period.span == span }
+pub spec fn is_shown(periods: [Period], instant: Int) -> Bool {
+  any period in periods { period.span.has(instant) }
 }
 
-pub fn periods_of(access: Access) -> List<Period> {
-  claim is_layout_of(result, access)
+// Returns the periods that reach into the window, cut to fit it.
+pub fn periods_of(access: Access, window: Span) -> List<Period> {
+  claim is_layout_of(result, access, window)
 
-  var periods = access.held.spans.map(span => Period { outcome: :held, span })
-    + access.overruled.spans.map(span => Period { outcome: :overruled, span })
+  var periods = access.held.within(window).spans.map(span => Period { outcome: :held, span })
+    + access.overruled.within(window).spans.map(span => Period { outcome: :overruled, span })
   proof outcomes_never_overlap(access)
 
   periods.sort_by(period => period.span.start)

@@ -2,6 +2,7 @@ import ./access { roles_of }
 import ./helpers { Row, directory_of }
 import ./model { Draft, first_instant, is_reached, last_instant }
 import ./records { Kind, Subject }
+import ./spans { all_time }
 
 // Returns whether the rows lead from the person to a rule about the role, without a repeat, and are
 // all in force throughout the span.
@@ -25,7 +26,7 @@ test "every period is explained from start to end, by real chains" (drafts: List
   rows = drafts.map(draft => draft.row())
   directory = directory_of(rows)
   for role, access in roles_of(directory, "a") {
-    for period in periods_of(access) {
+    for period in periods_of(access, all_time) {
       for (kind, reasons) in [(Kind.grant, period.grants), (Kind.deny, period.denials)] {
         for reason in reasons {
           chain = reason.chain.map(id => rows[directory.records[id].origin.line - 1])
@@ -50,7 +51,7 @@ test "a rule is listed exactly once at each instant when it reaches the person" 
   directory = directory_of(rows)
   memberships = rows.filter(one => one.kind == :member)
   for role, access in roles_of(directory, "a") {
-    listed = periods_of(access).flat_map(period => period.grants + period.denials)
+    listed = periods_of(access, all_time).flat_map(period => period.grants + period.denials)
     for instant in first_instant..=last_instant {
       is_granted = is_reached(rows, "a", :grant, role, instant)
       for id, record in directory.records {

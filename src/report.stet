@@ -4,13 +4,19 @@ import ./access { Reason }
 import ./history { history_of }
 import ./instants
 import ./periods { Outcome }
+import ./question { Question }
 import ./records { Directory, Kind, Origin, Record, Subject }
 
+// The whole answer to a question, if nobody has anything to show.
+pub const nothing_found = "nothing found\n"
+
 // Returns one person's part of the report: their roles by name, and each role's periods in order.
-pub fn describe_person(directory: Directory, person: Str) -> Text {
-  histories = history_of(directory, person)
+pub fn describe_person(directory: Directory, person: Str, question: Question) -> Text {
+  histories = history_of(directory, person, question)
   var out = ""
-  if histories.is_empty() { out.add("{quoted(person)} was never granted a role\n") }
+  if histories.is_empty() and question.is_full_report() {
+    out.add("{quoted(person)} was never granted a role\n")
+  }
 
   for one in histories {
     for period in one.periods {

@@ -7,13 +7,13 @@ test "a name's quotes are doubled wherever it's printed" {
     row(:grant, :group(`g"`), `r"`, open_start, open_end),
     row(:deny, :person(`q"`), `r"`, open_start, open_end),
   ])
-  expect describe_person(directory, `p"`).lines() == [
+  expect describe_person(directory, `p"`, Question {}).lines() == [
     `"p""" held "r""" at all times`,
     `  granted at all times by`,
     `    test:1: person "p""" is in group "g""" at all times`,
     `    test:2: group "g""" is granted "r""" at all times`,
   ]
-  expect describe_person(directory, `q"`) == `"q""" was never granted a role` + "\n"
+  expect describe_person(directory, `q"`, Question {}) == `"q""" was never granted a role` + "\n"
 }
 
 test "a file's name can't forge a line of the report" {

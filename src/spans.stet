@@ -101,6 +101,20 @@ pub fn Timeline.gaps(self, span: Span) -> List<Span> {
   gaps
 }
 
+// Returns the instants that are in both the timeline and the span.
+pub fn Timeline.within(self, span: Span) -> Timeline {
+  claim every instant: Int { result.has(instant) == (@has(instant) and span.has(instant)) }
+
+  var inside = Timeline()
+  first = @spans.partition_point(known => known.end <= span.start)
+  for at in first..@spans.size {
+    if not @spans[at].overlaps(span) { break }
+    inside.add(@spans[at].intersection(span))
+  }
+
+  inside
+}
+
 // Returns the instants that are in this timeline and not in the other.
 pub fn Timeline.without(self, other: Timeline) -> Timeline {
   claim every instant: Int {

@@ -55,3 +55,13 @@ test "timelines agree with trying every instant" (
       and not removed.any(((start, length)) => start <= at < start + length)
   })
 }
+
+test "cutting a timeline to a span agrees with trying every instant" (
+  added: List<(Start, Length)>,
+  from: Start,
+  width: Length,
+) {
+  expect timeline_of(spans_of(added)).within(span(from, from + width)).spans == runs(at => {
+    from <= at < from + width and added.any(((start, length)) => start <= at < start + length)
+  })
+}

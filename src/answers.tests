@@ -1,0 +1,39 @@
+// Generated questions, and a slow way to answer them by hand from a full report that was read back.
+import ./audit { Chain, Interval, When }
+import ./exports { day }
+import ./spans { open_end, open_start }
+
+type Start = Int where 0 <= it < 8
+type Length = Int where 1 <= it <= 6
+
+pub data Asked { start: Start, length: Length, has_from: Bool, has_until: Bool }
+
+fn Asked.when(self) -> When {
+  When {
+    start: if @has_from { @start } else { open_start },
+    end: if @has_until { @start + @length } else { open_end },
+  }
+}
+
+pub fn Asked.options(self) -> Text {
+  var options = ""
+  if @has_from { options.add(" --from {day(@when().start)}") }
+  if @has_until { options.add(" --until {day(@when().end)}") }
+  options
+}
+
+fn cut_time(when: When, to: When) -> When? {
+  (start, end) = (max(when.start, to.start), min(when.end, to.end))
+  if start < end { When { start, end } } else { none }
+}
+
+fn cut(take interval: Interval, to: When) -> Interval? {
+  interval.when = try cut_time(interval.when, to)
+  interval.chains =
+    interval.chains.filter_map(chain => { Chain { ..chain, when: try cut_time(chain.when, to) } })
+  interval
+}
+
+pub fn Asked.answer(self, full_report: [Interval]) -> List<Interval> {
+  full_report.filter_map(interval => cut(interval, @when()))
+}
