@@ -1,12 +1,23 @@
 // Generated questions, and a slow way to answer them by hand from a full report that was read back.
 import ./audit { Chain, Interval, When }
 import ./exports { day }
+import ./helpers { Row }
 import ./spans { open_end, open_start }
 
 type Start = Int where 0 <= it < 8
 type Length = Int where 1 <= it <= 6
+type Name = a | b
 
-pub data Asked { start: Start, length: Length, has_from: Bool, has_until: Bool }
+pub data Asked {
+  start: Start,
+  length: Length,
+  has_from: Bool,
+  has_until: Bool,
+  people: [Name?; 2],
+  roles: [Name?; 2],
+}
+
+fn names(drawn: [Name?]) -> List<Text> { drawn.filter_map(one => one.map(name => "{name.name}")) }
 
 fn Asked.when(self) -> When {
   When {
@@ -19,7 +30,22 @@ pub fn Asked.options(self) -> Text {
   var options = ""
   if @has_from { options.add(" --from {day(@when().start)}") }
   if @has_until { options.add(" --until {day(@when().end)}") }
+  for person in names(@people) { options.add(" --person {person}") }
+  for role in names(@roles) { options.add(" --role {role}") }
+
   options
+}
+
+pub fn Asked.unknown_name(self, rows: [Row]) -> Text? {
+  for person in names(@people) {
+    if not rows.any(row => row.subject == :person(person)) { return "person \"{person}\"" }
+  }
+
+  for role in names(@roles) {
+    if not rows.any(row => row.kind != :member and row.target == role) { return "role \"{role}\"" }
+  }
+
+  none
 }
 
 fn cut_time(when: When, to: When) -> When? {
@@ -35,5 +61,9 @@ fn cut(take interval: Interval, to: When) -> Interval? {
 }
 
 pub fn Asked.answer(self, full_report: [Interval]) -> List<Interval> {
-  full_report.filter_map(interval => cut(interval, @when()))
+  (people, roles) = (names(@people), names(@roles))
+  full_report
+    .filter(interval => people.is_empty() or people.has(interval.person))
+    .filter(interval => roles.is_empty() or roles.has(interval.role))
+    .filter_map(interval => cut(interval, @when()))
 }

@@ -13,15 +13,18 @@ part history_proofs
 
 pub data RoleHistory { role: Text, periods: List<Period> }
 
-// Returns each role that is granted to the person in the window, in order of name.
+// Returns each role in the question that is granted to the person in its window, in order of name.
 pub fn history_of(directory: Directory, person: Str, question: Question) -> List<RoleHistory> {
   claim terminates
   claim every history in result {
     is_right(directory.records, person, question.window, history)
   }
 
+  claim every history in result { question.has_role(history.role) }
   claim every role: Text, instant: Int {
-    if question.window.has(instant) and reaches(directory.records, person, :grant, role, instant) {
+    if question.has_role(role)
+        and question.window.has(instant)
+        and reaches(directory.records, person, :grant, role, instant) {
       any history in result { history.role == role }
     }
   }
@@ -34,6 +37,7 @@ pub fn history_of(directory: Directory, person: Str, question: Question) -> List
   names = roles.keys().sorted()
   var histories = List<RoleHistory>()
   for role in names {
+    if not question.has_role(role) { continue }
     history = RoleHistory { role, periods: periods_of(roles[role], question.window) }
     if history.periods.is_empty() { continue }
     proof layout_is_right(directory.records, person, roles[role], question.window, history)

@@ -22,14 +22,20 @@ import ./warnings
 // The options narrow the report, and may be combined. An empty answer is "nothing found".
 data Options {
   files: Files,
-  from: Text?,   // show only this time and later
-  until: Text?,  // show only what's before this time
+  from: Text?,                // show only this time and later
+  until: Text?,               // show only what's before this time
+  people: List<cli.AnyText>,  // show only the people named
+  roles: List<cli.AnyText>,   // show only the roles named
 }
 
 type Files = List<cli.File> where it.size > 0
 
 Options is cli.Cli {
-  files as "FILE", from as "--from TIME", until as "--until TIME"
+  files as "FILE",
+  from as "--from TIME",
+  until as "--until TIME",
+  people as "--person NAME",
+  roles as "--role NAME"
 }
 
 // Each holds the message for the user.
@@ -42,8 +48,15 @@ fn parse_question(options: Options) -> Question {
     fail Failure.bad_question("--until must be later than --from, since a period excludes its end")
   }
 
-  Question { window: Span { start, end } }
+  Question {
+    window: Span { start, end },
+    people: Set.of(options.people.map(person => parse_name(person.text()))),
+    roles: Set.of(options.roles.map(role => parse_name(role.text()))),
+  }
 }
+
+// A name that a record would be refused for is let through, since no record will name it.
+fn parse_name(text: Str) -> Text { unicode.nfc(unicode.trim(text)) }
 
 fn parse_time(option: Str, given: Text?, if_absent: Instant) -> Instant {
   text = given else return if_absent
@@ -110,12 +123,17 @@ fn print_report(directory: Directory, people: [Text], question: Question) {
 }
 
 fn run(options: Options) {
-  // A report is only printed from all the records of all the files, and it's about everyone.
-  claim before print_report(indexed, people, _) {
-    people == indexed.people() and any read_files(files) returned all_records {
-      identical(files, options.files) and is_permutation(indexed.records, all_records)
-    }
+  // A report is only printed from all the records of all the files, and it's about everyone who was
+  // asked about.
+  claim before print_report(indexed, people, asked) {
+    people == indexed.people().filter(person => asked.has_person(person))
+      and any read_files(files) returned all_records {
+        identical(files, options.files) and is_permutation(indexed.records, all_records)
+      }
   }
+
+  // A misspelling never passes for a clean audit.
+  claim before print_report(indexed, _, asked) { asked.has_known_names(indexed.records) }
 
   claim if succeeds { print_report returned _ }
   claim never uses Stdout except [print_report]
@@ -123,8 +141,12 @@ fn run(options: Options) {
   question = parse_question(options)
   records = read_files(options.files)
   for warning in warnings.find_warnings(records) { io.print_error("roles: {warning}") }
+  if question.find_unknown_name(records) is some(name) {
+    fail Failure.bad_question(report.describe_unknown(name))
+  }
+
   directory = Directory(records)
-  print_report(directory, directory.people(), question)
+  print_report(directory, directory.people().filter(name => question.has_person(name)), question)
 }
 
 fn report_error(exit_code: u8, message: Str) -> u8 {

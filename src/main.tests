@@ -499,6 +499,64 @@ test "an end of the period can't be given twice" with scenarios {
   expect_refused("{option} 2024-04-01 {option} 2024-04-01", "{option} was given twice (see --help)")
 }
 
+test "only the people and roles named are shown, each once" with scenarios {
+  expect_answer(
+    office,
+    "a.csv --person Di --person Cy --person Bo --person Bo --role pay",
+    """
+      "Bo" held "pay" until 2024-04-01
+        granted until 2024-04-01 by
+          a.csv:7: person "Bo" is granted "pay" until 2024-04-01
+      """,
+  )
+}
+
+test "an interval that starts as the period ends isn't found" with scenarios {
+  expect_answer(office, "--person Ann --until 2024-03-01 a.csv", "nothing found")
+}
+
+test "an option's name is read as in a record, and may start with a dash" with scenarios {
+  expect_answer(
+    header + "grant,person,Zo\u{eb},-cafe\u{301},,",
+    "--person ' Zoe\u{308}\u{a0}' --role '-caf\u{e9} ' --role -cafe\u{301} a.csv",
+    """
+      "Zo\u{eb}" held "-caf\u{e9}" at all times
+        granted at all times by
+          a.csv:2: person "Zo\u{eb}" is granted "-caf\u{e9}" at all times
+      """,
+  )
+}
+
+fn expect_unknown(records: Str, options: Str, name: Str) {
+  with_tool(() => {
+    write_file("a.csv", records)
+    expect run_command("{options} a.csv")
+      == CommandResult { exit_code: 2, stderr: "roles: no record names {name}\n" }
+  })
+}
+
+test "the first name that no record has is reported, people before roles" with scenarios {
+  (options, name) = each(
+    ("--role pya --person Ann --person Zed --person Anne", `person "Zed"`),
+    ("--role pay --role pya --role audit", `role "pya"`),
+    ("--person ann", `person "ann"`),
+    ("--person Finance", `person "Finance"`),
+    ("--role Finance", `role "Finance"`),
+    ("--person ' '", `person ""`),
+    (`--role 'p"'`, `role "p"""`),
+    ("--person 'A\nnn'", `person "A\x0ann"`),
+  )
+  expect_unknown(office, options, name)
+}
+
+test "a bad record is reported whatever the question, and before an unknown name" with scenarios {
+  with_tool(() => {
+    write_file("a.csv", "{office}\ndeny,person,Cy,mail,2024-02-30,\n")
+    expect run_command("--person Anne --role pay a.csv")
+      == CommandResult { exit_code: 1, stderr: "roles: a.csv:10: 'from' {time_rule}\n" }
+  })
+}
+
 fn expect_model_answer(entries: [Entry], styles: [Style; 3], asked: Asked) {
   rows = entries.map(entry => entry.draft.row())
   written = export(entries, styles, at => entries[at].cells())
@@ -506,6 +564,12 @@ fn expect_model_answer(entries: [Entry], styles: [Style; 3], asked: Asked) {
     full = run_on(written)
     expected = asked.answer(read_report(full.stdout, rows, written.places))
     outcome = run_on(written, asked.options())
+    if asked.unknown_name(rows) is some(name) {
+      expect outcome
+        == CommandResult { exit_code: 2, stderr: "{full.stderr}roles: no record names {name}\n" }
+      return
+    }
+
     expect outcome.exit_code == 0 and outcome.stderr == full.stderr
     if asked.options().is_empty() {
       expect outcome == full

@@ -4,7 +4,7 @@ import ./access { Reason }
 import ./history { history_of }
 import ./instants
 import ./periods { Outcome }
-import ./question { Question }
+import ./question { Question, UnknownName }
 import ./records { Directory, Kind, Origin, Record, Subject }
 
 // The whole answer to a question, if nobody has anything to show.
@@ -51,6 +51,13 @@ fn describe_subject(subject: Subject) -> Text {
   match subject {
     :person(name) => "person {quoted(name)}"
     :group(name) => "group {quoted(name)}"
+  }
+}
+
+pub fn describe_unknown(name: UnknownName) -> Text {
+  match name {
+    :person(person) => "no record names person {quoted(person)}"
+    :role(role) => "no record names role {quoted(role)}"
   }
 }
 
