@@ -67,3 +67,27 @@ pub fn Asked.answer(self, full_report: [Interval]) -> List<Interval> {
     .filter(interval => roles.is_empty() or roles.has(interval.role))
     .filter_map(interval => cut(interval, @when()))
 }
+
+// Sets every interval beside every other.
+pub fn conflicts_in(intervals: [Interval], pairs: [(Text, Text)]) -> List<Interval> {
+  held = intervals.filter(interval => not interval.is_denied)
+  var conflicts = List<Interval>()
+  for one in held {
+    for other in held {
+      if one.person != other.person or one.role >= other.role { continue }
+      if not pairs.has((one.role, other.role)) and not pairs.has((other.role, one.role)) {
+        continue
+      }
+
+      first = cut(one, other.when) else continue
+      second = cut(other, one.when) else continue
+      conflicts.push(Interval {
+        ..first,
+        second_role: other.role,
+        chains: first.chains + second.chains,
+      })
+    }
+  }
+
+  conflicts.sorted_by(one => (one.person, one.role, one.second_role, one.when.start))
+}

@@ -13,6 +13,7 @@ pub data Chain { kind: Kind, when: When, links: List<Int> = [] }
 pub data Interval {
   person: Text,
   role: Text,
+  second_role: Text = "",  // Only a conflict has one.
   is_denied: Bool,
   when: When,
   chains: List<Chain> = [],
@@ -82,6 +83,15 @@ pub fn read_report(printed: Str, rows: [Row], places: [Text]) -> List<Interval> 
     } else if line.split('"').list() is ["", person, verb, role, when] {
       is_denied = verb == " was denied "
       intervals.push(Interval { person, role, is_denied, when: read_when(when.trim_start()) })
+    } else if line.split('"').list()
+        is ["", person, " held both ", role, " and ", second_role, when] {
+      intervals.push(Interval {
+        person,
+        role,
+        second_role,
+        is_denied: false,
+        when: read_when(when.trim_start()),
+      })
     } else {
       expect line.ends_with(" was never granted a role")
     }

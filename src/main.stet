@@ -22,10 +22,11 @@ import ./warnings
 // The options narrow the report, and may be combined. An empty answer is "nothing found".
 data Options {
   files: Files,
-  from: Text?,                // show only this time and later
-  until: Text?,               // show only what's before this time
-  people: List<cli.AnyText>,  // show only the people named
-  roles: List<cli.AnyText>,   // show only the roles named
+  from: Text?,                    // show only this time and later
+  until: Text?,                   // show only what's before this time
+  people: List<cli.AnyText>,      // show only the people named
+  roles: List<cli.AnyText>,       // show only the roles named
+  conflicts: List<(Text, Text)>,  // show instead when one person held both roles
 }
 
 type Files = List<cli.File> where it.size > 0
@@ -35,7 +36,8 @@ Options is cli.Cli {
   from as "--from TIME",
   until as "--until TIME",
   people as "--person NAME",
-  roles as "--role NAME"
+  roles as "--role NAME",
+  conflicts as "--conflict ROLE ROLE"
 }
 
 // Each holds the message for the user.
@@ -48,11 +50,26 @@ fn parse_question(options: Options) -> Question {
     fail Failure.bad_question("--until must be later than --from, since a period excludes its end")
   }
 
-  Question {
+  if not options.conflicts.is_empty() and not options.roles.is_empty() {
+    fail Failure.bad_question("--conflict can't be combined with --role")
+  }
+
+  var question = Question {
     window: Span { start, end },
     people: Set.of(options.people.map(person => parse_name(person.text()))),
     roles: Set.of(options.roles.map(role => parse_name(role.text()))),
   }
+
+  for pair in options.conflicts {
+    (one, other) = (parse_name(pair.0), parse_name(pair.1))
+    if one == other {
+      fail Failure.bad_question("--conflict needs two different roles")
+    }
+
+    question.add_conflict(one, other)
+  }
+
+  question
 }
 
 // A name that a record would be refused for is let through, since no record will name it.

@@ -1,7 +1,7 @@
 // Lays out a person's history with a role as periods, each with the reasons that apply to it.
 import ./access { Access, Reason, covers }
 import ./records { Kind }
-import ./spans { Span }
+import ./spans { Span, Timeline }
 
 part periods_proofs
 
@@ -97,6 +97,13 @@ pub fn periods_of(access: Access, window: Span) -> List<Period> {
   share_out(access.grants, :grant, edit periods)
   share_out(access.denials, :deny, edit periods)
   prove every period in periods { period.is_explained() } by { parts_explain(access, period) }
+  periods
+}
+
+// Returns a period for each span of `time`, throughout which the role has to be held.
+pub fn held_periods(access: Access, time: Timeline) -> List<Period> {
+  var periods = time.spans.map(span => Period { outcome: :held, span })
+  share_out(access.grants, :grant, edit periods)
   periods
 }
 

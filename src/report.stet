@@ -1,6 +1,7 @@
 // Words the report.
 import printf
 import ./access { Reason }
+import ./conflicts { conflicts_of }
 import ./history { history_of }
 import ./instants
 import ./periods { Outcome }
@@ -10,8 +11,17 @@ import ./records { Directory, Kind, Origin, Record, Subject }
 // The whole answer to a question, if nobody has anything to show.
 pub const nothing_found = "nothing found\n"
 
-// Returns one person's part of the report: their roles by name, and each role's periods in order.
+// Returns one person's part of the report.
 pub fn describe_person(directory: Directory, person: Str, question: Question) -> Text {
+  if question.rivals.is_empty() {
+    describe_roles(directory, person, question)
+  } else {
+    describe_conflicts(directory, person, question)
+  }
+}
+
+// Gives the person's roles by name, and each role's periods in order.
+fn describe_roles(directory: Directory, person: Str, question: Question) -> Text {
   histories = history_of(directory, person, question)
   var out = ""
   if histories.is_empty() and question.is_full_report() {
@@ -24,6 +34,21 @@ pub fn describe_person(directory: Directory, person: Str, question: Question) ->
       out.add("{quoted(person)} {outcome_verb(period.outcome)} {quoted(one.role)} {when}\n")
       for grant in period.grants { add_reason(edit out, directory, "granted", grant) }
       for denial in period.denials { add_reason(edit out, directory, "denied", denial) }
+    }
+  }
+
+  out
+}
+
+fn describe_conflicts(directory: Directory, person: Str, question: Question) -> Text {
+  var out = ""
+  for conflict in conflicts_of(directory, person, question) {
+    roles = "{quoted(conflict.first.role)} and {quoted(conflict.second.role)}"
+    for at, period in conflict.first.periods {
+      out.add("{quoted(person)} held both {roles} {instants.describe(period.span)}\n")
+      for grant in period.grants + conflict.second.periods[at].grants {
+        add_reason(edit out, directory, "granted", grant)
+      }
     }
   }
 

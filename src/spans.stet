@@ -115,6 +115,23 @@ pub fn Timeline.within(self, span: Span) -> Timeline {
   inside
 }
 
+// Returns the instants that are in both timelines.
+pub fn Timeline.intersection(self, other: Timeline) -> Timeline {
+  claim every instant: Int {
+    result.has(instant) == (@has(instant) and other.has(instant))
+  }
+
+  // Only the shorter one is gone through, and the longer one is searched.
+  var common = Timeline()
+  if @spans.size <= other.spans.size {
+    for span in @spans { common.add_all(other.within(span).spans) }
+  } else {
+    for span in other.spans { common.add_all(@within(span).spans) }
+  }
+
+  common
+}
+
 // Returns the instants that are in this timeline and not in the other.
 pub fn Timeline.without(self, other: Timeline) -> Timeline {
   claim every instant: Int {

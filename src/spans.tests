@@ -65,3 +65,13 @@ test "cutting a timeline to a span agrees with trying every instant" (
     from <= at < from + width and added.any(((start, length)) => start <= at < start + length)
   })
 }
+
+test "the time that two timelines share agrees with trying every instant" (
+  one: List<(Start, Length)>,
+  other: List<(Start, Length)>,
+) {
+  expect timeline_of(spans_of(one)).intersection(timeline_of(spans_of(other))).spans == runs(at => {
+    one.any(((start, length)) => start <= at < start + length)
+      and other.any(((start, length)) => start <= at < start + length)
+  })
+}
