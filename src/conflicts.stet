@@ -13,7 +13,7 @@ pub fn conflicts_of(directory: Directory, person: Str, question: Question) -> Li
   roles = roles_of(directory, person)
   var conflicts = List<Conflict>()
   for (first, second) in question.pairs_among(Set.of(roles.keys())) {
-    both = roles[first].held.intersection(roles[second].held).within(question.window)
+    both = roles[first].held.intersection(roles[second].held, question.window)
     if both.spans.is_empty() { continue }
     conflicts.push(Conflict {
       first: RoleHistory { role: first, periods: held_periods(roles[first], both) },

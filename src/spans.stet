@@ -115,18 +115,18 @@ pub fn Timeline.within(self, span: Span) -> Timeline {
   inside
 }
 
-// Returns the instants that are in both timelines.
-pub fn Timeline.intersection(self, other: Timeline) -> Timeline {
+// Returns the instants that are in both timelines and in the window.
+pub fn Timeline.intersection(self, other: Timeline, window: Span) -> Timeline {
   claim every instant: Int {
-    result.has(instant) == (@has(instant) and other.has(instant))
+    result.has(instant) == (@has(instant) and other.has(instant) and window.has(instant))
   }
 
   // Only the shorter one is gone through, and the longer one is searched.
   var common = Timeline()
   if @spans.size <= other.spans.size {
-    for span in @spans { common.add_all(other.within(span).spans) }
+    for span in @within(window).spans { common.add_all(other.within(span).spans) }
   } else {
-    for span in other.spans { common.add_all(@within(span).spans) }
+    for span in other.within(window).spans { common.add_all(@within(span).spans) }
   }
 
   common

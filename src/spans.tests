@@ -69,9 +69,14 @@ test "cutting a timeline to a span agrees with trying every instant" (
 test "the time that two timelines share agrees with trying every instant" (
   one: List<(Start, Length)>,
   other: List<(Start, Length)>,
+  from: Start,
+  width: Length,
 ) {
-  expect timeline_of(spans_of(one)).intersection(timeline_of(spans_of(other))).spans == runs(at => {
-    one.any(((start, length)) => start <= at < start + length)
+  window = each(all_time, span(from, from + width))
+  common = timeline_of(spans_of(one)).intersection(timeline_of(spans_of(other)), window)
+  expect common.spans == runs(at => {
+    window.start <= at < window.end
+      and one.any(((start, length)) => start <= at < start + length)
       and other.any(((start, length)) => start <= at < start + length)
   })
 }

@@ -9,7 +9,12 @@ run() {
          return sprintf("2024-01-%02dT%02d:%02d:%02dZ", 1 + s / 86400, s / 3600 % 24, s / 60 % 60, s % 60)
        }
        BEGIN { print "kind,subject_type,subject,target,from,until'"${2-}"'"; '"$1"' }' > in.csv
-  "$PROGRAM" in.csv > out 2> warnings || { cat warnings; exit 1; }
+  ask
+}
+
+# Runs the program on in.csv with these options.
+ask() {
+  "$PROGRAM" "$@" in.csv > out 2> warnings || { cat warnings; exit 1; }
 }
 
 # Counts the lines that match in out, or in the file that's named third.
@@ -60,6 +65,27 @@ run 'for (i = 0; i < 100000; i++) print "member,person,p" i ",team" i % 1000 ",2
 expect_lines 99900 'held "pay" from 2020-01-01 onward$'
 expect_lines 100 'was denied "pay" from 2022-01-01 until 2023-01-01$'
 expect_lines 100000 'held "role'
+
+echo "questions about 10,000 of those people, and about 1,000 conflicts"
+ask --role pay --from 2022-06-01 --until 2022-07-01 $(seq 10000 | sed 's/^/--person p/')
+expect_lines 10000 '^"'
+expect_lines 10 'was denied "pay" from 2022-06-01 until 2022-07-01$'
+ask $(seq 0 999 | sed 's/^/--conflict pay role/')
+expect_lines 100100 'held both "pay" and "role'
+
+echo "100,000 conflicts in one interval that has 100,000 grants"
+run 'for (i = 0; i < 100000; i++) {
+       print "grant,person,Ann,pay," at(i * 10) "," at(i * 10 + 10)
+       print "grant,person,Ann,vendor," at(i * 10) "," at(i * 10 + 5)
+     }
+     for (i = 1; i <= 500; i++) print "grant,person,Ann,role" i ",,"'
+ask --conflict pay vendor
+expect_lines 100000 '^"Ann" held both'
+expect_lines 200000 '^  granted'
+
+echo "500 conflicts with one of those roles, in a period of 20 seconds"
+ask --from 2024-01-05 --until 2024-01-05T00:00:20Z $(seq 500 | sed 's/^/--conflict vendor role/')
+expect_lines 1000 '^"Ann" held both'
 
 echo "100,000 shifts in a group that's denied 500 other roles"
 run 'for (i = 0; i < 100000; i++) print "member,person,Ann,temps," at(i * 10) "," at(i * 10 + 6)
