@@ -36,7 +36,21 @@ pub fn history_of(directory: Directory, person: Str, question: Question) -> List
   roles = roles_of(directory, person)
   names = roles.keys().sorted()
   var histories = List<RoleHistory>()
-  for role in names {
+  for done, role in names {
+    invariant every history in histories {
+      every later in done..names.size { history.role < names[later] }
+    }
+
+    invariant every name in names[..done] {
+      every instant: Int {
+        if question.has_role(name)
+            and question.window.has(instant)
+            and covers(roles[name].grants, instant) {
+          any history in histories { history.role == name }
+        }
+      }
+    }
+
     if not question.has_role(role) { continue }
     history = RoleHistory { role, periods: periods_of(roles[role], question.window) }
     if history.periods.is_empty() { continue }
@@ -59,7 +73,7 @@ spec fn is_right(records: [Record], person: Str, window: Span, history: RoleHist
     }
 }
 
-spec fn is_true(records: [Record], person: Str, role: Str, period: Period) -> Bool {
+pub spec fn is_true(records: [Record], person: Str, role: Str, period: Period) -> Bool {
   period.is_explained()
     and are_evidence(records, person, :grant, role, period.grants, period.span)
     and are_evidence(records, person, :deny, role, period.denials, period.span)

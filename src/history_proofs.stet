@@ -15,9 +15,26 @@ proof fn layout_is_right(
   claim is_right(records, person, window, history)
 
   prove every period in history.periods { is_true(records, person, history.role, period) } by {
-    parts_are_evidence(records, person, :grant, history.role, access.grants, period.span)
-    parts_are_evidence(records, person, :deny, history.role, access.denials, period.span)
+    period_is_true(records, person, history.role, access, period)
   }
+}
+
+pub proof fn period_is_true(
+  records: [Record],
+  person: Str,
+  role: Str,
+  access: Access,
+  period: Period,
+) {
+  require explains(records, person, :grant, role, access.grants)
+  require explains(records, person, :deny, role, access.denials)
+  require lists_shortest_chains(records, person, :grant, role, access.grants)
+  require lists_shortest_chains(records, person, :deny, role, access.denials)
+  require period.is_from(access), period.is_explained()
+  claim is_true(records, person, role, period)
+
+  parts_are_evidence(records, person, :grant, role, access.grants, period.span)
+  parts_are_evidence(records, person, :deny, role, access.denials, period.span)
 }
 
 proof fn parts_are_evidence(

@@ -44,6 +44,14 @@ Options is cli.Cli {
 type Failure = bad_question(Text) | bad_record(Text) | read_failed(Text) | write_failed(Text)
 
 fn parse_question(options: Options) -> Question {
+  // It's the full report exactly when no option was given.
+  claim (succeeds and result.is_full_report())
+    == (options.from is none
+      and options.until is none
+      and options.people.is_empty()
+      and options.roles.is_empty()
+      and options.conflicts.is_empty())
+
   start = parse_time("--from", options.from, if_absent: open_start)
   end = parse_time("--until", options.until, if_absent: open_end)
   if start >= end {
@@ -115,9 +123,13 @@ fn read_files(files: [cli.File]) -> List<Record> {
   records
 }
 
+spec fn text_about(directory: Directory, people: [Text], question: Question) -> [u8] {
+  people.flat_map(person => report.describe_person(directory, person, question).bytes)
+}
+
 fn print_report(directory: Directory, people: [Text], question: Question) {
   claim if succeeds {
-    found = people.flat_map(person => report.describe_person(directory, person, question).bytes)
+    found = text_about(directory, people, question)
     if found.size == 0 and not question.is_full_report() {
       io.printed() == report.nothing_found.bytes
     } else {
@@ -125,18 +137,31 @@ fn print_report(directory: Directory, people: [Text], question: Question) {
     }
   }
 
-  io.with_stdout(add => {
-    var is_empty = true
-    for person in people {
-      text = report.describe_person(directory, person, question)
-      if not text.is_empty() { is_empty = false }
-      add(text)
+  {
+    size = print_people(directory, people, question)
+    if size == 0 and not question.is_full_report() {
+      io.with_stdout(add => add(report.nothing_found))
     }
-
-    if is_empty and not question.is_full_report() { add(report.nothing_found) }
-  }) catch e {
+  } catch e {
     fail Failure.write_failed("the report is incomplete: {e}")
   }
+}
+
+// Returns how many bytes were printed.
+fn print_people(directory: Directory, people: [Text], question: Question) -> Int {
+  claim if succeeds { io.printed() == text_about(directory, people, question) }
+  claim if succeeds { result == text_about(directory, people, question).size }
+
+  var size = 0
+  io.with_stdout(add => {
+    for person in people {
+      text = report.describe_person(directory, person, question)
+      add(text)
+      size += text.size
+    }
+  })
+
+  size
 }
 
 fn run(options: Options) {
@@ -147,6 +172,12 @@ fn run(options: Options) {
       and any read_files(files) returned all_records {
         identical(files, options.files) and is_permutation(indexed.records, all_records)
       }
+  }
+
+  claim before print_report(_, _, asked) {
+    any parse_question(given) returned parsed {
+      identical(given, options) and identical(parsed, asked)
+    }
   }
 
   // A misspelling never passes for a clean audit.

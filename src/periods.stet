@@ -68,7 +68,7 @@ pub spec fn is_layout_of(periods: [Period], access: Access, window: Span) -> Boo
     }
 }
 
-spec fn Period.is_from(self, access: Access) -> Bool {
+pub spec fn Period.is_from(self, access: Access) -> Bool {
   timeline = if @outcome == :held { access.held } else { access.overruled }
   (every instant: Int {
     if @span.has(instant) { timeline.has(instant) }
@@ -85,25 +85,50 @@ pub spec fn is_shown(periods: [Period], instant: Int) -> Bool {
 pub fn periods_of(access: Access, window: Span) -> List<Period> {
   claim is_layout_of(result, access, window)
 
-  var periods = access.held.within(window).spans.map(span => Period { outcome: :held, span })
-    + access.overruled.within(window).spans.map(span => Period { outcome: :overruled, span })
-  proof outcomes_never_overlap(access)
+  (held, overruled) = (access.held.within(window), access.overruled.within(window))
+  var periods = held.spans.map(span => Period { outcome: :held, span })
+    + overruled.spans.map(span => Period { outcome: :overruled, span })
+  proof outcomes_never_overlap(held, overruled)
 
   periods.sort_by(period => period.span.start)
 
   // No two periods overlap, so sorting by start puts their ends in order too.
   prove are_in_order(periods)
+  prove every instant: Int {
+    is_shown(periods, instant) == (held.has(instant) or overruled.has(instant))
+  }
 
   share_out(access.grants, :grant, edit periods)
   share_out(access.denials, :deny, edit periods)
+  prove every instant: Int {
+    is_shown(periods, instant) == (held.has(instant) or overruled.has(instant))
+  }
+
   prove every period in periods { period.is_explained() } by { parts_explain(access, period) }
   periods
 }
 
+pub spec fn are_held_during(periods: [Period], access: Access, time: Timeline) -> Bool {
+  periods.size == time.spans.size
+    and (every at, period in periods { period.span == time.spans[at] and period.outcome == :held })
+    and every period in periods { period.is_from(access) and period.is_explained() }
+}
+
 // Returns a period for each span of `time`, throughout which the role has to be held.
 pub fn held_periods(access: Access, time: Timeline) -> List<Period> {
+  proved require every instant: Int {
+    if time.has(instant) { access.held.has(instant) }
+  }
+
+  claim are_held_during(result, access, time)
+
   var periods = time.spans.map(span => Period { outcome: :held, span })
   share_out(access.grants, :grant, edit periods)
+  prove every period in periods { period.is_from(access) } by {
+    no_denial_while_held(access, period.span)
+  }
+
+  prove every period in periods { period.is_explained() } by { parts_explain(access, period) }
   periods
 }
 

@@ -16,17 +16,25 @@ spec fn has_received(period: Period, before: Period, reasons: [Reason], kind: Ki
     }
 }
 
-proof fn outcomes_never_overlap(access: Access) {
-  claim every held in access.held.spans {
-    every overruled in access.overruled.spans { not held.overlaps(overruled) }
+proof fn outcomes_never_overlap(held: Timeline, overruled: Timeline) {
+  require every instant: Int { not (held.has(instant) and overruled.has(instant)) }
+  claim every one in held.spans {
+    every other in overruled.spans { not one.overlaps(other) }
   }
 
-  prove every held in access.held.spans {
-    access.held.has(held.start) and not access.overruled.has(held.start)
+  prove every span in held.spans { held.has(span.start) and not overruled.has(span.start) }
+  prove every span in overruled.spans { overruled.has(span.start) and not held.has(span.start) }
+}
+
+proof fn no_denial_while_held(access: Access, span: Span) {
+  require every instant: Int {
+    if span.has(instant) { access.held.has(instant) }
   }
 
-  prove every overruled in access.overruled.spans {
-    access.overruled.has(overruled.start) and not access.held.has(overruled.start)
+  claim parts_in(access.denials, span).size == 0
+
+  if parts_in(access.denials, span).first() is some(part) {
+    prove span.has(part.span.start) and covers(access.denials, part.span.start)
   }
 }
 

@@ -15,15 +15,24 @@ pub type UnknownName = person(Text) | role(Text)
 
 // No written time is an open end, so this is false if any option was given.
 pub fn Question.is_full_report(self) -> Bool {
-  @window == all_time and @people.is_empty() and @roles.is_empty()
+  @window == all_time and @people.is_empty() and @roles.is_empty() and @rivals.is_empty()
 }
 
 pub fn Question.has_person(self, person: Str) -> Bool { @people.is_empty() or @people.has(person) }
 
 pub fn Question.has_role(self, role: Str) -> Bool { @roles.is_empty() or @roles.has(role) }
 
+pub spec fn Question.has_conflict(self, first: Text, second: Text) -> Bool {
+  @rivals.get(first) is some(rivals) and rivals.has(second)
+}
+
 pub fn Question.add_conflict(edit self, one: Text, other: Text) {
   require one != other
+  claim every a: Text, b: Text {
+    @has_conflict(a, b)
+      == ((old self).has_conflict(a, b)
+        or (a < b and ((a, b) == (one, other) or (a, b) == (other, one))))
+  }
 
   @roles.add(one)
   @roles.add(other)
@@ -33,17 +42,42 @@ pub fn Question.add_conflict(edit self, one: Text, other: Text) {
 
 // Returns the conflicts that have both of their roles in the set, in order.
 pub fn Question.pairs_among(self, roles: Set<Text>) -> List<(Text, Text)> {
-  var pairs = List<(Text, Text)>()
-  for first in roles {
-    rivals = @rivals.get(first) else continue
-    for second in shared_names(rivals, roles) { pairs.push((first, second)) }
+  claim every first: Text, second: Text {
+    result.has((first, second))
+      == (@has_conflict(first, second) and roles.has(first) and roles.has(second))
   }
 
-  pairs.sorted()
+  claim every i in 0..result.size {
+    every j in i + 1..result.size { result[i] < result[j] }
+  }
+
+  var pairs = Set<(Text, Text)>()
+  for first in roles {
+    invariant every a: Text, b: Text {
+      pairs.has((a, b))
+        == (@has_conflict(a, b) and roles.has(a) and roles.has(b) and not _rest.has(a))
+    }
+
+    rivals = @rivals.get(first) else continue
+    seconds = shared_names(rivals, roles)
+    spec earlier = pairs
+    for second in seconds {
+      invariant every a: Text, b: Text {
+        pairs.has((a, b))
+          == (earlier.has((a, b)) or (a == first and seconds.has(b) and not _rest.has(b)))
+      }
+
+      pairs.add((first, second))
+    }
+  }
+
+  pairs.keys().sorted()
 }
 
 // This goes through the smaller set, since either may have thousands of names.
 fn shared_names(one: Set<Text>, other: Set<Text>) -> Set<Text> {
+  claim every name: Text { result.has(name) == (one.has(name) and other.has(name)) }
+
   if one.size <= other.size {
     one.filter(name => other.has(name))
   } else {
@@ -56,7 +90,13 @@ pub fn Question.find_unknown_name(self, records: [Record]) -> UnknownName? {
   claim (result is none) == @has_known_names(records)
 
   var unseen_people = copy @people, unseen_roles = copy @roles
-  for record in records {
+  for done, record in records {
+    invariant every person in @people {
+      unseen_people.has(person) != has_record(records[..done], :person(person))
+    }
+
+    invariant every role in @roles { unseen_roles.has(role) != has_rule(records[..done], role) }
+
     if record.subject is :person(name) { unseen_people.swap_remove(name) }
     if record.kind != :member { unseen_roles.swap_remove(record.target) }
   }
