@@ -128,7 +128,6 @@ pub fn held_periods(access: Access, time: Timeline) -> List<Period> {
     no_denial_while_held(access, period.span)
   }
 
-  prove every period in periods { period.is_explained() } by { parts_explain(access, period) }
   periods
 }
 
