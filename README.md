@@ -55,10 +55,46 @@ order:
 
 A warning shows a character that's hard to see by its code, as in `"Ann<U+00A0>Lee"`.
 
-The exit code is 0 for a full report, even with warnings, 1 for a mistake in a file's header or
-records, 2 for a wrong command line or a file that can't be read as UTF-8, and 3 if the report
-couldn't be written. With 1 or 2, no report is printed. A pipe that's closed early, as by `| head`,
-ends the command quietly with 141.
+The exit code is 0 for a whole report, even with warnings, 1 for a mistake in a file's header or
+records, 2 for a wrong command line, an option's name that no record has or a file that can't be read
+as UTF-8, and 3 if the report couldn't be written. With 1 or 2, no report is printed. A pipe that's
+closed early, as by `| head`, ends the command quietly with 141.
+
+## Asking a question
+
+These options combine, and may stand before or after the files. Times and names are read as in a
+record. Every record is still checked and warned of, whatever the question.
+
+| Option | Shows |
+|-|-|
+| `--from TIME`, `--until TIME` | only that period, which includes its start and excludes its end. Either may be left out |
+| `--person NAME`, `--role NAME` | only those people and roles. Each may be repeated |
+| `--conflict ROLE ROLE` | when one person held both roles, in place of the usual intervals. It may be repeated |
+
+Who could pay in the second quarter, and who could create vendors at the same time?
+
+    roles --from 2024-04-01 --until 2024-07-01 --role pay records.csv
+    roles --from 2024-04-01 --until 2024-07-01 --conflict pay vendor records.csv
+
+Intervals, and the `granted` and `denied` lines under them, are cut to the period, or dropped if no
+time is left. The chains and their order are the full report's, and records keep their own times.
+
+A conflict is a longest unbroken interval in which both roles were held. Time when either was denied
+doesn't count, and nor does a handover. The roles are in order of name, and the first one's chains
+come before the second's. Conflicts are sorted by person, first role, second role and time.
+
+    "Ann" held both "pay" and "vendor" from 2024-04-01 until 2024-06-01
+      granted from 2024-04-01 until 2024-06-01 by
+        records.csv:2: person "Ann" is granted "pay" from 2024-03-01 onward
+      granted from 2024-04-01 until 2024-06-01 by
+        records.csv:3: person "Ann" is granted "vendor" until 2024-06-01
+
+With any option, a person with nothing to show is left out. If that's everyone, the answer is
+`nothing found`, and the exit code is still 0. These mistakes exit with 2:
+- Before any file is read: a blank or invalid time, `--from` or `--until` given twice, a period that
+  doesn't end after it starts, a conflict of a role with itself, or `--conflict` with `--role`.
+- Once the files are accepted: a person who has no record, or a role that no grant or denial names,
+  at any time. Only the first is reported, people before roles, as in `no record names role "pya"`.
 
 ## Limits
 
@@ -73,6 +109,9 @@ ends the command quietly with 141.
 - Time and memory grow with the groups that each membership leads to, even those with no rules:
   10,000 shifts that each lead to 2,000 groups take about 10 seconds and 2 GB, and 100,000 people
   who each reach 2,000 groups take about 20 seconds.
+- A question takes about as long as the full report, or less, unless it has thousands of conflicts
+  about very long histories. For one person with 100,000 grants of a role, 2,000 conflicts with that
+  role take 1.2 seconds, where the full report takes 0.5.
 
 ## What's proved, and what's tested
 
@@ -106,21 +145,35 @@ and [src/history.stet](src/history.stet) has the main claims):
 - At each instant of an interval, every rule about that role that reaches the person is under it,
   and no chain to that rule is shorter than the one that's given.
 - The people are exactly those who have a record, once each and in order of name.
-- Working out a person's intervals always finishes.
+- Working out a person's intervals, or their conflicts, always finishes.
 
-**Proved of printing:** once the command line has been read as a list of files, the exit code is only
-0 if the text for each of those people was printed, in order. Reading the command line is only
-tested, and so is turning a person's intervals and chains into that text.
+**Proved of questions** ([src/conflicts.stet](src/conflicts.stet) has the claims about conflicts):
+- What's said above of intervals and chains holds for the roles and instants asked about, and there's
+  no interval for any other role or instant.
+- For each pair asked about, and no other, a conflict covers exactly the instants of the period when
+  the person held both roles, and real chains explain each role from start to end. The pairs come
+  once each and in order, and a pair's intervals are in order and never touch.
+- No report is printed if the question has a person with no record, or a role with no rule.
+
+That an answer has the very chains of the full report, in the same order, is only tested. So is which
+unknown name is reported.
+
+**Proved of printing:** once the command line has been read as files and a question, the exit code is
+only 0 if the text for each person asked about was printed, in order, or `nothing found` if there's
+no such text and some option was given. Reading the command line, with its times and names, is only
+tested, and so is turning a person's intervals, conflicts and chains into that text.
 
 **Tested end to end:** generated records are spread over three untidy files, and the report is read
 back. Its intervals are compared with a plain model, each file and line that it cites is set beside
 the row that's there, and each rule has to be shown just once at each instant, with the chains in
-order. With bad rows mixed in, the first has to be reported and nothing printed.
+order. With bad rows mixed in, the first has to be reported and nothing printed. The answers to
+generated questions are compared with the full report, cut and overlapped in a slow, plain way.
 
 The warning about names that look alike is tested on generated names, and those about memberships
 against a plain model. The warnings about denials, the quoting of names and the exit codes 2 and 3
 are tested on fixed cases.
-[test/large.sh](test/large.sh) runs inputs of 100,000 to 250,000 records, each in under a second.
+[test/large.sh](test/large.sh) runs inputs of 100,000 to 250,000 records, and questions about two
+of them, each in under a second.
 
 The proofs rely on what Stet's CSV, Unicode, time and file libraries claim. Indexes and arithmetic
 that aren't proved safe are checked at run time, and everything is kept in memory.
