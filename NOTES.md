@@ -54,8 +54,8 @@ None.
   never reached by a grant gets one line that says so.
 - In an answer to a question, chains keep the full report's order, even if they're cut to one start.
 - Spaces around an option's time are dropped, as in a record.
-- The word after `--person` or `--role`, and the two after `--conflict`, are names even if they start
-  with a dash.
+- The word after `--person` or `--role`, and the two after `--conflict`, are names even if they
+  start with a dash.
 - A name that no record could have, such as a blank one, is reported like any other that no record
   names. That message comes after the warnings, and doubles a name's quotes.
 - The roles of a conflict are looked for in the order typed, not the order printed.

@@ -111,7 +111,7 @@ With any option, a person with nothing to show is left out. If that's everyone, 
   who each reach 2,000 groups take about 20 seconds.
 - A question takes about as long as the full report, or less, unless it has thousands of conflicts
   about very long histories. For one person with 100,000 grants of a role, 2,000 conflicts with that
-  role take 1.2 seconds, where the full report takes 0.5.
+  role take about a second, which is over twice as long as the full report.
 
 ## What's proved, and what's tested
 
@@ -155,8 +155,9 @@ and [src/history.stet](src/history.stet) has the main claims):
   once each and in order, and a pair's intervals are in order and never touch.
 - No report is printed if the question has a person with no record, or a role with no rule.
 
-That an answer has the very chains of the full report, in the same order, is only tested. So is which
-unknown name is reported.
+That an answer has the very chains of the full report, in the same order, is only tested. So are
+which unknown name is reported, and the two one-line checks of whether a person or a role was asked
+about, which the claims share with the code.
 
 **Proved of printing:** once the command line has been read as files and a question, the exit code is
 only 0 if the text for each person asked about was printed, in order, or `nothing found` if there's

@@ -202,7 +202,7 @@ fn report_error(exit_code: u8, message: Str) -> u8 {
 }
 
 fn main() -> u8 {
-  // Once the command line is accepted, only a full report exits with 0.
+  // Once the command line is accepted, only a whole report exits with 0.
   claim if result == 0 { run returned _ or cli.read<Options> failed _ }
   claim if run failed _ { result != 0 }
 
