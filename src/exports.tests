@@ -8,8 +8,34 @@ type Rotation = Int where 0 <= it < 7
 type Spelling = plain | padded_capitals | with_offset
 type Clutter = nothing | after_empty_line | after_blank_cells | with_long_note
 
-pub data Style { rotation: Rotation, has_mark: Bool, has_cr: Bool, has_last_line_end: Bool }
-pub data Entry { draft: Draft, file: FileNumber, spelling: Spelling, clutter: Clutter }
+table Remark | written: Str {
+  bare       | "#"
+  inches     | "# from HR, 5\" binder"
+  opening    | "# see,\"the old list"
+  closing    | "# and the new one\""
+  kinds      | "# Kinds: member, grant, deny"
+  as_wide    | "# Rules,,,,,,"
+  headings   | "# Columns: note, kind, subject_type, subject, target, from, until"
+}
+
+type Remarks = [Remark?; 2]
+
+pub data Style {
+  rotation: Rotation,
+  has_mark: Bool,
+  has_cr: Bool,
+  has_last_line_end: Bool,
+  first_remarks: Remarks,
+  last_remarks: Remarks,
+}
+
+pub data Entry {
+  draft: Draft,
+  file: FileNumber,
+  spelling: Spelling,
+  clutter: Clutter,
+  remarks_above: Remarks,
+}
 
 pub data File { name: Text, text: Text }
 
@@ -53,21 +79,29 @@ fn Style.line(self, cells: [Text]) -> Text {
   List.filled_by(cells.size, at => cells[(at + @rotation) % cells.size]).join(",")
 }
 
+fn lines_of(remarks: Remarks) -> List<Text> {
+  remarks.filter_map(remark => remark.map(one => "{one.written}"))
+}
+
 // `cells_at` gives the cells to write for the entry at each position.
 pub fn export(entries: [Entry], styles: [Style; 3], cells_at: fn(Int) -> List<Text>) -> Export {
   var files = List<File>(), places = List.filled_by(entries.size, at => "entry {at}")
   for number, style in styles {
     name = "{number}.csv"
-    var text = (if style.has_mark { "\u{feff}" } else { "" }) + style.line(columns)
+    var text: Text = if style.has_mark { "\u{feff}" } else { "" }
+    for remark in lines_of(style.first_remarks) { text.add(remark + style.line_end()) }
+    text.add(style.line(columns))
     for at, entry in entries {
       if entry.file != number { continue }
       text.add(style.line_end())
       if entry.clutter == :after_empty_line { text.add(style.line_end()) }
       if entry.clutter == :after_blank_cells { text.add(", ,,\"\",,,{style.line_end()}") }
+      for remark in lines_of(entry.remarks_above) { text.add(remark + style.line_end()) }
       places[at] = "{name}:{text.count("\n") + 1}"
       text.add(style.line(cells_at(at)))
     }
 
+    for remark in lines_of(style.last_remarks) { text.add(style.line_end() + remark) }
     if style.has_last_line_end { text.add(style.line_end()) }
     files.push(File { name, text })
   }

@@ -8,6 +8,7 @@ import ./layout {
 }
 import ./quotes { count_joined_records, rows_as_typed, swallows_record }
 import ./records { Kind, Origin, Record, Subject }
+import ./remarks { without_remarks }
 import ./spans { Instant, Span, open_end, open_start }
 
 // Other columns are ignored. None of these is optional, or a misspelled heading would quietly make
@@ -48,7 +49,7 @@ pub fn Problem.message(self) -> Text {
 pub fn parse_records(file: Str, text: Str) -> List<Record> {
   claim if succeeds { are_records_in(result, file, text) }
 
-  parse_rows(file, text) catch csv.ParseError(e) {
+  parse_rows(file, without_remarks(text)) catch csv.ParseError(e) {
     fail BadLine { line: e.line, problem: :bad_csv(e.kind) }
   }
 }

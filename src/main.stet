@@ -19,6 +19,9 @@ import ./warnings
 // timestamp such as 2024-03-31T09:30:00Z, or blank for an open end. A span includes its from and
 // excludes its until.
 //
+// A line of free text that starts with # is a remark, unless it's inside a quoted note. Remarks are
+// skipped, but count as lines.
+//
 // The options narrow the report, and may be combined. An empty answer is "nothing found".
 data Options {
   files: Files,

@@ -1,4 +1,5 @@
 // These tests run the real main on a simulated machine.
+import arrays
 import server/scenarios { CommandResult, run_command, write_file }
 import ./answers { Asked, conflicts_in }
 import ./audit { expect_true_chains, read_report }
@@ -192,7 +193,7 @@ const time_rule = "must be blank, a date such as 2024-03-31, "
 // Each mistake replaces a row's cells from `column` on. A bar separates the cells.
 table Mistake  | column: Size | cells: Str {
   no_kind      | 0            | ""
-  comment      | 0            | "#deny"
+  comment      | 0            | " #deny"
   subject_type | 1            | "people"
   no_subject   | 2            | " "
   escape       | 3            | "a\u{1b}[2J"
@@ -719,4 +720,154 @@ test "the help describes each option" with scenarios {
   option =
     each("--from TIME", "--until TIME", "--person NAME", "--role NAME", "--conflict ROLE ROLE")
   with_tool(() => { expect run_command("--help").stdout.contains(option) })
+}
+
+test "the help describes remarks" with scenarios {
+  with_tool(() => {
+    expect run_command("--help").stdout.contains("starts with # is a remark")
+  })
+}
+
+test "remarks may stand anywhere, and count as lines" with scenarios {
+  expect_answer(
+    """
+      # Exported on 2024-07-01
+      #
+      kind,subject_type,subject,target,from,until
+      # Finance
+      member,person,Ann,Finance,2024-01-01,
+
+      # Rules
+      grant,group,Finance,pay,,
+      # End of export
+      """,
+    "a.csv",
+    """
+      "Ann" held "pay" from 2024-01-01 onward
+        granted from 2024-01-01 onward by
+          a.csv:5: person "Ann" is in group "Finance" from 2024-01-01 onward
+          a.csv:8: group "Finance" is granted "pay" at all times
+      """,
+  )
+}
+
+test "a remark may follow a byte order mark" with scenarios {
+  expect_answer(
+    "\u{feff}#TYPE Directory.Export\r\n"
+      + "\"kind\",\"subject_type\",\"subject\",\"target\",\"from\",\"until\"\r\n"
+      + "\"grant\",\"person\",\"Ann\",\"pay\",\"\",\"\"\r\n"
+      + "# End of export\r\n",
+    "--from 2024-04-01 a.csv",
+    """
+      "Ann" held "pay" from 2024-04-01 onward
+        granted from 2024-04-01 onward by
+          a.csv:3: person "Ann" is granted "pay" at all times
+      """,
+  )
+}
+
+test "a remark's commas and quotes mean nothing" with scenarios {
+  expect_answer(
+    """
+      # from HR, 5" binder
+      kind,subject_type,subject,target,from,until
+      # see,"the old list
+      grant,person,Ann,pay,,
+      # and the new one"
+      grant,person,Bo,pay,,2024-06-01
+      """,
+    "a.csv",
+    """
+      "Ann" held "pay" at all times
+        granted at all times by
+          a.csv:4: person "Ann" is granted "pay" at all times
+      "Bo" held "pay" until 2024-06-01
+        granted until 2024-06-01 by
+          a.csv:6: person "Bo" is granted "pay" until 2024-06-01
+      """,
+  )
+}
+
+test "a # in a name or a note starts no remark" with scenarios {
+  expect_answer(
+    noted_header + """
+      grant,person,Ann,till #2,,,"asked for in ticket
+      #4711"
+      # Added later
+      grant,person,Bo,till #2,,,# checked
+      """,
+    "a.csv",
+    """
+      "Ann" held "till #2" at all times
+        granted at all times by
+          a.csv:2: person "Ann" is granted "till #2" at all times
+      "Bo" held "till #2" at all times
+        granted at all times by
+          a.csv:5: person "Bo" is granted "till #2" at all times
+      """,
+  )
+}
+
+fn expect_bad_line(text: Str, line: Int, message: Str) {
+  with_tool(() => {
+    write_file("a.csv", text)
+    expect run_command("a.csv")
+      == CommandResult { exit_code: 1, stderr: "roles: a.csv:{line}: {message}\n" }
+  })
+}
+
+test "remarks count as lines in an error" with scenarios {
+  expect_bad_line(
+    "# Exported on 2024-07-01\n{header}grant,person,Ann,pay,,\n"
+      + "# Leave\ndeny,person,Ann,pay,2024-02-30,\n",
+    5,
+    "'from' {time_rule}",
+  )
+}
+
+test "an indented # starts no remark" with scenarios {
+  expect_bad_line(
+    "# Exported on 2024-07-01\n{header}  # Rules\ngrant,person,Ann,pay,,\n",
+    3,
+    "a row has a different number of cells than the header",
+  )
+}
+
+test "a file with nothing but remarks is refused as an empty file is" with scenarios {
+  expect_bad_line(
+    each("", "# Exported on 2024-07-01\n# End of export\n", "\u{feff}#\r\n#", "#,{header}"),
+    1,
+    "the header has no 'kind' column",
+  )
+}
+
+// Puts the position of its entry in place of each file and line that's cited.
+fn citing_entries(printed: Str, places: [Text]) -> Text {
+  var text: Text = printed
+  for at, place in places { text = text.replace(" {place}: ", " entry {at}: ") }
+  text
+}
+
+test "remarks change nothing in the answer but its line numbers" (
+  entries: List<Entry>,
+  styles: [Style; 3],
+  asked: Asked?,
+) with scenarios {
+  remarked = export(entries, styles, at => entries[at].cells())
+  plain = export(
+    entries.map(entry => Entry { ..entry, remarks_above: [none, none] }),
+    arrays.map(styles, style => {
+      Style { ..style, first_remarks: [none, none], last_remarks: [none, none] }
+    }),
+    at => entries[at].cells(),
+  )
+  options = asked?.options() else ""
+  with_tool(() => {
+    (outcome, expected) = (run_on(remarked, options), run_on(plain, options))
+    expect outcome.exit_code == expected.exit_code
+    expect citing_entries(outcome.stdout, remarked.places)
+      == citing_entries(expected.stdout, plain.places)
+    expect citing_entries(outcome.stderr, remarked.places)
+      == citing_entries(expected.stderr, plain.places)
+  })
 }
