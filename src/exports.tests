@@ -6,7 +6,7 @@ import ./spans { open_end, open_start }
 type FileNumber = Int where 0 <= it < 3
 type Rotation = Int where 0 <= it < 7
 type Spelling = plain | padded_capitals | with_offset
-type Clutter = nothing | after_empty_line | after_blank_cells | with_long_note
+type Clutter = nothing | after_empty_line | after_blank_cells | with_long_note | with_ticket
 
 table Remark | written: Str {
   bare       | "#"
@@ -61,7 +61,12 @@ pub fn Entry.cells(self) -> List<Text> {
   }
 
   // The note's second line has a row's commas, but no piece of it is a kind.
-  note = if @clutter == :with_long_note { "\"was:\ndenied,person,a,a,,,\"\"x\"\"\"" } else { "" }
+  note = match @clutter {
+    :with_long_note => "\"was:\ndenied,person,a,a,,,\"\"x\"\"\""
+    :with_ticket => "#4711"
+    else => ""
+  }
+
   (from, until) = (@time(row.start), @time(row.end))
   if @spelling != :padded_capitals {
     return [row.kind.name, subject_type, subject, row.target, from, until, note]

@@ -871,3 +871,17 @@ test "remarks change nothing in the answer but its line numbers" (
       == citing_entries(expected.stderr, plain.places)
   })
 }
+
+test "a denial that starts with a ticket number still wins" with scenarios {
+  expect_answer(
+    "ticket,{header}T-1,grant,person,Ann,pay,,\n# Leave\n#4711,deny,person,Ann,pay,,\n",
+    "a.csv",
+    """
+      "Ann" was denied "pay" at all times
+        granted at all times by
+          a.csv:2: person "Ann" is granted "pay" at all times
+        denied at all times by
+          a.csv:4: person "Ann" is denied "pay" at all times
+      """,
+  )
+}

@@ -48,6 +48,6 @@ fn has_line_break(text: Str) -> Bool { text.bytes.find_in(line_breaks) is not no
 fn has_kind(text: Str) -> Bool { text.split_in(cuts).any(is_kind) }
 
 // This has to take every spelling that the `kind` column does.
-fn is_kind(piece: Str) -> Bool {
+pub fn is_kind(piece: Str) -> Bool {
   Kind.from_name(unicode.trim(piece).lower_ascii()) is not none
 }

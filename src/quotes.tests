@@ -29,6 +29,8 @@ table Note | written: Str   | has_stray_quote: Bool {
   closing  | "as above\""   | true
   quoted   | "\"Lee, Ann\"" | false
   long     | "\"one\ntwo\"" | false
+  ticket   | "#4711"        | false
+  tickets  | "\"#1\n#2\""   | false
 }
 
 data NotedRow { kind: Kind, spelling: Spelling, note: Note }
@@ -51,7 +53,10 @@ test "stray quotes in the notes never make a record vanish" (
   }
 
   records = parse_records("in.csv", text) catch _ {
-    expect heading.has_stray_quote or rows.any(row => row.note.has_stray_quote)
+    is_header_a_remark = text.starts_with("#")
+    expect is_header_a_remark
+      or heading.has_stray_quote
+      or rows.any(row => row.note.has_stray_quote)
     return
   }
 

@@ -1,20 +1,80 @@
-// Takes the remarks out of a file, before it's read as CSV.
+// Takes the remarks out of a file, before it's read as CSV. A record can start with # too, if its
+// first cell is a ticket number or a channel's name. That isn't free text, and could be a denial.
+import csv
+import unicode
+import ./quotes { is_kind }
 
 const byte_order_mark = "\u{feff}"
 
+// What it takes to tell a record from free text.
+data Header { width: Size, kind_at: Size, subject_type_at: Size, may_start_with_hash: Bool }
+
 // Leaves an empty line in place of each remark, so that every row stays on its line.
 pub fn without_remarks(text: Str) -> Text {
-  var kept = List<Str>(), is_in_quotes = false
-  for at, line in text.split('\n').list() {
-    written = if at == 0 { line.trim_prefix(byte_order_mark) } else { line }
-    if not is_in_quotes and written.starts_with("#") {
+  var kept = List<Str>(), rest: Str = text.trim_prefix(byte_order_mark)
+  var header: Header? = none, is_in_quotes = false
+  for line in text.split('\n') {
+    if not is_in_quotes and starts_with_remark(rest, header) {
       kept.push("")
-      continue
+    } else {
+      kept.push(line)
+      if not is_in_quotes and header is none { header = header_of(first_row(rest)) }
+      if line.count("\"") % 2 == 1 { is_in_quotes = not is_in_quotes }
     }
 
-    kept.push(line)
-    if line.count("\"") % 2 == 1 { is_in_quotes = not is_in_quotes }
+    rest = rest.cut('\n').1 else ""
   }
 
   kept.join("\n")
 }
+
+fn starts_with_remark(text: Str, header_above: Header?) -> Bool {
+  if not text.starts_with("#") { return false }
+  header = header_above else return true
+  (line, _) = text.cut('\n')
+
+  // A lone CR may be shown as a line break, and a stray quote would stop CSV from reading a record.
+  for at, part in line.split('\r').list() {
+    if at == 0 and not header.may_start_with_hash { continue }
+    if header.fits(cells_ignoring_quotes(part)) { return false }
+  }
+
+  not (header.may_start_with_hash and header.fits(first_row(text)))
+}
+
+// Says that the cells look like a record. One with a mistake has to count, so that it's reported.
+fn Header.fits(self, cells: [Text]) -> Bool {
+  has_kind = @cells_near(cells, @kind_at).any(cell => is_kind(cell))
+  has_type = @cells_near(cells, @subject_type_at).any(cell => word_in(cell) is "person" | "group")
+  if cells.size == @width { has_kind or has_type } else { has_kind and has_type }
+}
+
+// Returns the cells that may be meant for a column, since each stray comma pushes them to the
+// right.
+fn Header.cells_near(self, cells: [Text], column: Size) -> [Text] {
+  if column >= cells.size { return [] }
+  cells[column..].first_items(1 + max(cells.size - @width, 0))
+}
+
+fn header_of(row: [Text]) -> Header? {
+  headings = row.map(cell => word_in(cell))
+  Header {
+    width: headings.size,
+    kind_at: try headings.find("kind"),
+    subject_type_at: try headings.find("subject_type"),
+    may_start_with_hash: headings[0] is not "kind" | "subject_type" | "from" | "until",
+  }
+}
+
+// Returns no cells if the row isn't valid CSV.
+fn first_row(text: Str) -> List<Text> {
+  var reader = csv.reader_with_blank_lines(text, ',')
+  _ = reader.next() catch _ { return [] }
+  reader.row
+}
+
+fn cells_ignoring_quotes(line: Str) -> List<Text> {
+  line.split(',').map(cell => cell.replace("\"", ""))
+}
+
+fn word_in(cell: Str) -> Text { unicode.trim(cell).lower_ascii() }

@@ -24,3 +24,59 @@ test "the lines of a quoted note belong to that note" {
     problem: :stray_quote,
   }
 }
+
+test "a # in front of a record makes a remark, if no record could start that way" {
+  text = each(
+    "{columns}\n#deny,person,Ann,pay,,",
+    "Subject_Type,kind,subject,target,from,until\n#person,deny,Ann,pay,,",
+    "from,until,kind,subject_type,subject,target\n#,,deny,person,Ann,pay",
+    "\u{feff}until,from,kind,subject_type,subject,target\n#2024-01-01,,deny,person,Ann,pay",
+  )
+  expect lines_of_records(text).is_empty()
+}
+
+test "a record whose first cell starts with # is still read" {
+  above = each("\u{feff}\n", " , \r\n", "# \"\n")
+  rows = each(
+    "ticket,{columns}\n#4711,deny,person,Ann,pay,,",
+    "\"#\",{columns}\n#,\" DENY\",Group\u{a0},\"Lee, Ann\",pay,,",
+    "subject,kind,subject_type,target,from,until\n#ops,deny,group,pay,,",
+    "target,subject,from,until,subject_type,kind\r\n#2,\"Lee, Ann\",,,person,deny\r",
+    "ticket,note,{columns}\n#4711,\"see\n#4712\",deny,person,Ann,pay,,",
+  )
+  expect lines_of_records("{above}{rows}\n# End") == [3]
+}
+
+test "such a record stops the run if it has a mistake" {
+  row = each(
+    "#1,,denny,person,Ann,pay,,,",
+    "#1,,deny,user,Ann,pay,,,",
+    "#1,,deny,person,Ann,pay,2024-02-30,,",
+    "#1,,deny,person,Ann,pay",
+    "#1,late, urgent,deny,person,Ann,pay,,,",
+    "#1,\",deny,person,Ann,pay,,,\"",
+    "#1,\"a, b\",deny,person,Ann,pay,,,\"",
+    "#1,,grant,person,Ann,pay,,,\"\n#2,,deny,person,Ann,pay,,,\"",
+  )
+  expect lines_of_records("ticket,a,{columns},b\n{row}\n") fails BadLine { line: 2, .. }
+}
+
+test "free text is a remark whatever the first column is" {
+  remark = each(
+    "# Kinds: member, grant, deny",
+    "# by role, date, person",
+    "# Rules,,,,,,",
+    "# was: deny,person,Ann,pay,,",
+    "# see,\"the old list",
+    "# one\rtwo, deny\r\r",
+  )
+  expect lines_of_records("note,{columns}\n{remark}\n\"a\",deny,person,Ann,pay,,\n{remark}") == [3]
+}
+
+test "a lone CR can't hide a record in a remark" {
+  record = each("deny,person,Ann,pay,,", `"deny","person","Lee, Ann","pay","",""`)
+  expect lines_of_records("{columns}\n# Leave\r{record}\n") fails BadLine {
+    line: 2,
+    problem: :bad_csv(:bare_cr),
+  }
+}
