@@ -179,3 +179,9 @@ test "ditto marks that join a blank row, the header and a record are refused" {
   text = "\",\n\",{columns.join(",")},\"\n\",deny,person,Ann,pay,,,\n"
   expect stray_quote_in(text) == 1
 }
+
+test "a remark between those ditto marks doesn't pass for the header" {
+  remark = each("# Exported", "#,{columns.join(",")}")
+  text = "\",\n{remark}\n\",{columns.join(",")},\"\n\",deny,person,Ann,pay,,,\n"
+  expect stray_quote_in(text) == 1
+}
