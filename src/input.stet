@@ -49,9 +49,7 @@ pub fn Problem.message(self) -> Text {
 pub fn parse_records(file: Str, text: Str) -> List<Record> {
   claim if succeeds { are_records_in(result, file, text) }
 
-  parse_rows(file, without_remarks(text)) catch csv.ParseError(e) {
-    fail BadLine { line: e.line, problem: :bad_csv(e.kind) }
-  }
+  parse_rows(file, without_remarks(text))
 }
 
 fn parse_rows(file: Str, text: Str) -> List<Record> {
@@ -66,7 +64,7 @@ fn parse_rows(file: Str, text: Str) -> List<Record> {
   loop {
     invariant is_reading(reader, rows, whole) and filled(rows).size == 0
 
-    if not reader.next() {
+    if not next_row(edit reader) {
       fail BadLine { line: reader.line, problem: :missing_column("kind") }
     }
 
@@ -83,7 +81,7 @@ fn parse_rows(file: Str, text: Str) -> List<Record> {
   headings = parse_header(reader.row) catch problem { fail BadLine { line: reader.line, problem } }
 
   var records = List<Record>()
-  while reader.next() {
+  while next_row(edit reader) {
     invariant is_reading(reader, rows, whole)
     invariant filled(rows).size > 0 and filled(rows)[0] == header
     invariant are_records_of(records, file, headings, filled(rows)[1..])
@@ -108,6 +106,13 @@ fn parse_rows(file: Str, text: Str) -> List<Record> {
 
   prove Sheet { headings: Row { cells: headings }, rows }.gives(records, file, text)
   records
+}
+
+// Blames broken CSV on the line where its row begins, though the fault may be on a later one.
+fn next_row(edit reader: csv.Reader) -> Bool {
+  reader.next() catch e {
+    fail BadLine { line: reader.line, problem: :bad_csv(e.kind) }
+  }
 }
 
 // Says that the table is these rows, and then the ones that the reader has yet to read.

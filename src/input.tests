@@ -151,3 +151,12 @@ test "a column that matters can't be given twice, however it's spelled" {
     problem: :bad_csv(:duplicate_column),
   }
 }
+
+test "broken CSV is reported at the line where its row begins" {
+  expect problem_with("deny,person,Ann,pay,,\"\n# a 5\" binder") == :bad_csv(:text_after_quote)
+  expect problem_with("deny,person,\"Ann\n\",\"pay,,") == :bad_csv(:unclosed_quote)
+  expect parse_records("in.csv", "#\n\n\"a\nb\",5\",{header}") fails BadLine {
+    line: 3,
+    problem: :bad_csv(:bare_quote),
+  }
+}
