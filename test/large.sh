@@ -3,12 +3,12 @@
 set -eu
 
 # Makes in.csv with an awk program, and writes the report to out and the warnings to warnings.
-# A second argument adds to the header.
+# A second argument adds to the header, and a third goes before it.
 run() {
   awk 'function at(s) {
          return sprintf("2024-01-%02dT%02d:%02d:%02dZ", 1 + s / 86400, s / 3600 % 24, s / 60 % 60, s % 60)
        }
-       BEGIN { print "kind,subject_type,subject,target,from,until'"${2-}"'"; '"$1"' }' > in.csv
+       BEGIN { print "'"${3-}"'kind,subject_type,subject,target,from,until'"${2-}"'"; '"$1"' }' > in.csv
   ask
 }
 
@@ -100,3 +100,10 @@ run 'for (i = 0; i < 100000; i++) print "member,group,a" i ",b" i ",,,\"new memb
 expect_lines 1 '^"Ann" held "pay" at all times$'
 expect_lines 100000 'group "a[0-9]*" has no members$' warnings
 expect_lines 100000 'group "b[0-9]*" has no rules and is in no group$' warnings
+
+echo "100,000 denials that start with #, each below a remark that opens a quote"
+run 'for (i = 0; i < 100000; i++) print "# see,\"the list\n#" i ",deny,person,Ann,pay," at(i * 10) "," at(i * 10 + 5)
+     print ",grant,person,Ann,pay,,"' '' '# Exported\nticket,'
+expect_lines 100000 '^"Ann" was denied'
+expect_lines 200001 'in.csv:200003: person "Ann" is granted'
+expect_lines 0 . warnings
