@@ -49,7 +49,8 @@
   header whose first column could start with `#`: `subject`, `target` or one that's ignored.
 - A line looks like a record if it has two of these three: a kind under `kind`, `person` or `group`
   under `subject_type`, and as many cells as the header. If it has too many cells, those two may be
-  that much further right. It's tried as CSV, and again with its quotes left out.
+  that much further right. It's tried as CSV, and again with its quotes left out. If it isn't valid
+  CSV, those two may be anywhere, so long as they're as far apart as their columns.
 - A remark ends at an LF. But if what follows a lone CR in it looks like a record, the file is
   refused, since an editor may show that as a line of its own.
 - A file that's named twice is read twice, so its rules are listed twice.

@@ -33,20 +33,31 @@ fn starts_with_remark(text: Str, header_above: Header?) -> Bool {
   header = header_above else return true
   (line, _) = text.cut('\n')
 
-  // A lone CR may be shown as a line break, and a stray quote would stop CSV from reading a record.
-  for at, part in line.split('\r').list() {
-    if at == 0 and not header.may_start_with_hash { continue }
-    if header.fits(cells_ignoring_quotes(part)) { return false }
-  }
+  // An editor may show a lone CR as a line break.
+  parts = line.split('\r').list()
+  if parts[1..].any(part => header.fits(cells_ignoring_quotes(part))) { return false }
+  if not header.may_start_with_hash { return true }
 
-  not (header.may_start_with_hash and header.fits(first_row(text)))
+  // A stray quote stops CSV from reading a record, and then a line may be just a part of one.
+  (row, typed) = (first_row(text), cells_ignoring_quotes(line))
+  not (header.fits(row) or header.fits(typed) or (row.is_empty() and header.fits_part(typed)))
 }
 
 // Says that the cells look like a record. One with a mistake has to count, so that it's reported.
 fn Header.fits(self, cells: [Text]) -> Bool {
   has_kind = @cells_near(cells, @kind_at).any(cell => is_kind(cell))
-  has_type = @cells_near(cells, @subject_type_at).any(cell => word_in(cell) is "person" | "group")
+  has_type = @cells_near(cells, @subject_type_at).any(cell => is_subject_type(cell))
   if cells.size == @width { has_kind or has_type } else { has_kind and has_type }
+}
+
+// Says that the cells have a kind and a subject type, as far apart as their columns are.
+fn Header.fits_part(self, cells: [Text]) -> Bool {
+  for at, cell in cells {
+    other = cells.get(at - @kind_at + @subject_type_at) else continue
+    if is_kind(cell) and is_subject_type(other) { return true }
+  }
+
+  false
 }
 
 // Returns the cells that may be meant for a column, since each stray comma pushes them to the
@@ -76,5 +87,7 @@ fn first_row(text: Str) -> List<Text> {
 fn cells_ignoring_quotes(line: Str) -> List<Text> {
   line.split(',').map(cell => cell.replace("\"", ""))
 }
+
+fn is_subject_type(cell: Str) -> Bool { word_in(cell) is "person" | "group" }
 
 fn word_in(cell: Str) -> Text { unicode.trim(cell).lower_ascii() }

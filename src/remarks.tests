@@ -56,9 +56,18 @@ test "such a record stops the run if it has a mistake" {
     "#1,late, urgent,deny,person,Ann,pay,,,",
     "#1,\",deny,person,Ann,pay,,,\"",
     "#1,\"a, b\",deny,person,Ann,pay,,,\"",
+    "#1,,\",deny,person,Ann,pay,,\"a\n#b\",\"",
     "#1,,grant,person,Ann,pay,,,\"\n#2,,deny,person,Ann,pay,,,\"",
   )
   expect lines_of_records("ticket,a,{columns},b\n{row}\n") fails BadLine { line: 2, .. }
+}
+
+test "a stray quote stops the run even if its record's first line passes for a remark" {
+  row = "#1,\"see\n#2\",deny,person,Ann,pay,,,\""
+  expect lines_of_records("ticket,a,{columns},b\n{row}\n") fails BadLine {
+    line: 3,
+    problem: :bad_csv(:bare_quote),
+  }
 }
 
 test "free text is a remark whatever the first column is" {
@@ -66,6 +75,7 @@ test "free text is a remark whatever the first column is" {
     "# Kinds: member, grant, deny",
     "# by role, date, person",
     "# Rules,,,,,,",
+    "# 5\" binder, by group, person, member",
     "# was: deny,person,Ann,pay,,",
     "# see,\"the old list",
     "# one\rtwo, deny\r\r",
