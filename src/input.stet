@@ -3,8 +3,8 @@ import csv
 import unicode
 import ./instants
 import ./layout {
-  Row, Sheet, are_headings_of, are_records_in, are_records_of, filled, have_cells, heading_in, says,
-  table_in,
+  Row, Sheet, are_headings_of, are_records_in, are_records_in_csv, are_records_of, filled,
+  have_cells, heading_in, says, table_in,
 }
 import ./quotes { count_joined_records, rows_as_typed, swallows_record }
 import ./records { Kind, Origin, Record, Subject }
@@ -53,7 +53,7 @@ pub fn parse_records(file: Str, text: Str) -> List<Record> {
 }
 
 fn parse_rows(file: Str, text: Str) -> List<Record> {
-  claim if succeeds { are_records_in(result, file, text) }
+  claim if succeeds { are_records_in_csv(result, file, text) }
 
   // A `named_reader` would take a blank row for the header, and refuse other columns that repeat.
   var reader = csv.reader(text, ',')

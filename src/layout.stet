@@ -10,8 +10,38 @@ pub data Row { cells: List<Text> }
 // All of a file's rows, and the names of its columns.
 pub spec data Sheet { headings: Row, rows: List<Row> }
 
-// Says that these are the records in a file's text, with none left out, added or changed.
+// Says that these are the records in a file's text, once its remarks are taken out.
 pub spec fn are_records_in(records: [Record], file: Str, text: Str) -> Bool {
+  any plain: Text {
+    lacks_only_remarks(plain, text) and are_records_in_csv(records, file, plain)
+  }
+}
+
+pub spec data Lines { items: List<List<u8>> }
+
+// Says that `plain` has the text's lines, each in its place, but some that could be remarks are
+// empty.
+pub spec fn lacks_only_remarks(plain: [u8], text: [u8]) -> Bool {
+  any kept: Lines {
+    plain == kept.items.join("\n") and are_kept(kept.items, text.parts('\n'))
+  }
+}
+
+pub spec fn are_kept(kept: [List<u8>], lines: [List<u8>]) -> Bool {
+  kept.size == lines.size and every at, line in lines {
+    kept[at] == line or (kept[at].size == 0 and could_be_remark(line, kept[..at]))
+  }
+}
+
+// After an odd number of quotes, a line is inside a quoted cell. Those in remarks don't count.
+spec fn could_be_remark(line: [u8], kept_above: [List<u8>]) -> Bool {
+  csv.without_bom(line, kept_above.size == 0).starts_with("#") and quotes_in(kept_above) % 2 == 0
+}
+
+pub spec fn quotes_in(lines: [List<u8>]) -> Int { lines.sum(line => line.count_occurrences("\"")) }
+
+// Says that these are the records in plain CSV, with none left out, added or changed.
+pub spec fn are_records_in_csv(records: [Record], file: Str, text: Str) -> Bool {
   any sheet: Sheet { sheet.gives(records, file, text) }
 }
 

@@ -2,7 +2,9 @@
 // first cell is a ticket number or a channel's name. That isn't free text, and could be a denial.
 import csv
 import unicode
+import ./layout { Lines, are_headings_of, are_kept, lacks_only_remarks, quotes_in, says }
 import ./quotes { is_kind }
+import ./records { Record }
 
 const byte_order_mark = "\u{feff}"
 
@@ -11,10 +13,16 @@ data Header { width: Size, kind_at: Size, subject_type_at: Size, may_start_with_
 
 // Leaves an empty line in place of each remark, so that every row stays on its line.
 pub fn without_remarks(text: Str) -> Text {
+  claim lacks_only_remarks(result, text)
+
   var kept = List<Str>(), rest: Str = text.trim_prefix(byte_order_mark)
   var header: Header? = none, is_in_quotes = false
-  for line in text.split('\n') {
-    if not is_in_quotes and starts_with_remark(rest, header) {
+  lines = text.split('\n').list()
+  for at, line in lines {
+    invariant are_kept(kept, lines[..at]) and is_in_quotes == (quotes_in(kept) % 2 == 1)
+
+    written = if at == 0 { line.trim_prefix(byte_order_mark) } else { line }
+    if not is_in_quotes and is_remark(written, rest, header) {
       kept.push("")
     } else {
       kept.push(line)
@@ -25,13 +33,14 @@ pub fn without_remarks(text: Str) -> Text {
     rest = rest.cut('\n').1 else ""
   }
 
+  prove are_kept(Lines { items: kept }.items, text.parts('\n'))
   kept.join("\n")
 }
 
-fn starts_with_remark(text: Str, header_above: Header?) -> Bool {
-  if not text.starts_with("#") { return false }
+// `rest` is the file from the start of this line, since a row may run over several.
+fn is_remark(line: Str, rest: Str, header_above: Header?) -> Bool {
+  if not line.starts_with("#") { return false }
   header = header_above else return true
-  (line, _) = text.cut('\n')
 
   // An editor may show a lone CR as a line break.
   parts = line.split('\r').list()
@@ -39,7 +48,7 @@ fn starts_with_remark(text: Str, header_above: Header?) -> Bool {
   if not header.may_start_with_hash { return true }
 
   // A stray quote stops CSV from reading a record, and then a line may be just a part of one.
-  (row, typed) = (first_row(text), cells_ignoring_quotes(line))
+  (row, typed) = (first_row(rest), cells_ignoring_quotes(line))
   not (header.fits(row) or header.fits(typed) or (row.is_empty() and header.fits_part(typed)))
 }
 
@@ -48,6 +57,12 @@ fn Header.fits(self, cells: [Text]) -> Bool {
   has_kind = @cells_near(cells, @kind_at).any(cell => is_kind(cell))
   has_type = @cells_near(cells, @subject_type_at).any(cell => is_subject_type(cell))
   if cells.size == @width { has_kind or has_type } else { has_kind and has_type }
+}
+
+// A valid record always looks like one, however it's spelled and whatever the columns' order.
+pub proof fn valid_records_fit(header: [Text], headings: [Text], row: [Text], record: Record) {
+  require are_headings_of(headings, header), says(headings, row, record)
+  claim header_of(header) is some(found) and found.fits(row)
 }
 
 // Says that the cells have a kind and a subject type, as far apart as their columns are.
