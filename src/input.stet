@@ -83,6 +83,8 @@ fn parse_rows(file: Str, text: Str) -> List<Record> {
   var records = List<Record>()
   while next_row(edit reader) {
     invariant is_reading(reader, rows, whole)
+
+    // The first row that isn't blank is the header, and each later one has given a record.
     invariant filled(rows).size > 0 and filled(rows)[0] == header
     invariant are_records_of(records, file, headings, filled(rows)[1..])
 

@@ -17,7 +17,7 @@ pub spec fn are_records_in(records: [Record], file: Str, text: Str) -> Bool {
   }
 }
 
-pub spec data Lines { items: List<List<u8>> }
+spec data Lines { items: List<List<u8>> }
 
 // Says that `plain` has the text's lines, each in its place, but some that could be remarks are
 // empty.

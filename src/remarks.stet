@@ -2,7 +2,7 @@
 // first cell is a ticket number or a channel's name. That isn't free text, and could be a denial.
 import csv
 import unicode
-import ./layout { Lines, are_headings_of, are_kept, lacks_only_remarks, quotes_in, says }
+import ./layout { are_headings_of, are_kept, lacks_only_remarks, quotes_in, says }
 import ./quotes { is_kind }
 import ./records { Record }
 
@@ -33,7 +33,6 @@ pub fn without_remarks(text: Str) -> Text {
     rest = rest.cut('\n').1 else ""
   }
 
-  prove are_kept(Lines { items: kept }.items, text.parts('\n'))
   kept.join("\n")
 }
 
