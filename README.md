@@ -30,6 +30,22 @@ header, is cut at its commas and line breaks. If a piece is just `member`, `gran
 case and with any spaces around it, the file is refused at the line where that row begins. So is a
 file whose ditto marks lose a record by being in different columns.
 
+## Remarks
+
+A line of free text that starts with `#` is a remark, as in `# from HR, 5" binder`. Any number may
+stand above the header, between rows or at the end, and the first may follow a byte order mark.
+- A remark ends where its line does, and its commas and quotes mean nothing.
+- Remarks are never printed or warned of, but they count as lines. Each line number in the report, a
+  warning or an error is the line of the file where that row begins.
+- A `#` later in a line is ordinary text, even after spaces, and so is one inside a quoted note.
+- A file with nothing but remarks is refused, as an empty one is.
+
+**A record isn't free text.** If the first column is `subject`, `target` or one that's ignored, a
+record can start with `#`, as `#4711,deny,person,Ann,pay,,` does. So in such a file, a line that
+looks like a record is read as a row, and refused if it has a mistake. [NOTES.md](NOTES.md) has the
+exact test. With any other first column, such as `kind`, `#deny,person,Ann,pay,,` is a remark.
+A header that starts with `#` is always a remark, so write that heading as `"#"`.
+
 ## The report
 
 Each unindented line is one interval, sorted by person, role and time, so `grep '^"'` gives a
@@ -106,6 +122,9 @@ With any option, a person with nothing to show is left out. If that's everyone, 
   Reword the note, or put it on one line.
 - Stray quotes in different columns can still lose a record, if they have text beside them, as in
   `"as above`, or if the rows that they join have the wrong number of cells.
+- A record that starts with `#` can pass for a remark if it has two mistakes, such as a misspelled
+  kind and a missing cell. And where records can start with `#`, a remark that's very like one, such
+  as `# by, member, group`, is refused.
 - Time and memory grow with the groups that each membership leads to, even those with no rules:
   10,000 shifts that each lead to 2,000 groups take about 10 seconds and 2 GB, and 100,000 people
   who each reach 2,000 groups take about 20 seconds.
@@ -116,8 +135,11 @@ With any option, a person with nothing to show is left out. If that's everyone, 
 ## What's proved, and what's tested
 
 **Proved of reading** ([src/layout.stet](src/layout.stet) defines what a file says):
-- A file that's accepted gives one record for each row below the header that isn't blank, with that
-  row's kind, names and times.
+- Taking out the remarks only empties lines that start with `#` outside quotes. Every other line
+  keeps its text and its place in the file.
+- A valid record's cells always pass the check of whether they look like a record.
+- A file that's accepted gives one record for each remaining row below the header that isn't blank,
+  with that row's kind, names and times.
 - The check of a header passes exactly when it has each of the six columns once. The check of a
   row's kind, names and times never refuses a valid record.
 - A report is only printed once every file has been accepted, and it's worked out from all of their
@@ -130,6 +152,10 @@ are line numbers, that a row with the wrong number of cells is refused, and that
 accepted as a whole. The proof takes the rows as CSV gives them, so the search for stray quotes is
 only tested too: on generated notes, and on every way to put ditto marks in up to four columns of a
 small file.
+
+Which of the lines that start with `#` are remarks, and which are rows, is only tested. So is that
+remarks change nothing in the answer but its line numbers, by running generated files and questions
+with and without them.
 
 **Proved of the calculation,** for any records ([src/meaning.stet](src/meaning.stet) defines a chain,
 and [src/history.stet](src/history.stet) has the main claims):
@@ -164,11 +190,12 @@ only 0 if the text for each person asked about was printed, in order, or `nothin
 no such text and some option was given. Reading the command line, with its times and names, is only
 tested, and so is turning a person's intervals, conflicts and chains into that text.
 
-**Tested end to end:** generated records are spread over three untidy files, and the report is read
-back. Its intervals are compared with a plain model, each file and line that it cites is set beside
-the row that's there, and each rule has to be shown just once at each instant, with the chains in
-order. With bad rows mixed in, the first has to be reported and nothing printed. The answers to
-generated questions are compared with the full report, cut and overlapped in a slow, plain way.
+**Tested end to end:** generated records are spread over three untidy files with remarks, and the
+report is read back. Its intervals are compared with a plain model, each file and line that it cites
+is set beside the row that's there, and each rule has to be shown just once at each instant, with the
+chains in order. With bad rows mixed in, the first has to be reported and nothing printed. The
+answers to generated questions are compared with the full report, cut and overlapped in a slow,
+plain way.
 
 The warning about names that look alike is tested on generated names, and those about memberships
 against a plain model. The warnings about denials, the quoting of names and the exit codes 2 and 3

@@ -20,7 +20,8 @@ import ./warnings
 // excludes its until.
 //
 // A line of free text that starts with # is a remark, unless it's inside a quoted note. Remarks are
-// skipped, but count as lines.
+// skipped, but count as lines. A record that starts with a name or a note such as #4711 is still
+// a record.
 //
 // The options narrow the report, and may be combined. An empty answer is "nothing found".
 data Options {
