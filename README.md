@@ -201,7 +201,7 @@ The warning about names that look alike is tested on generated names, and those 
 against a plain model. The warnings about denials, the quoting of names and the exit codes 2 and 3
 are tested on fixed cases.
 [test/large.sh](test/large.sh) runs inputs of 100,000 to 250,000 records, and questions about two
-of them, each in under a second.
+of them, each in about a second or less.
 
 The proofs rely on what Stet's CSV, Unicode, time and file libraries claim. Indexes and arithmetic
 that aren't proved safe are checked at run time, and everything is kept in memory.

@@ -1,5 +1,4 @@
 // These tests run the real main on a simulated machine.
-import arrays
 import server/scenarios { CommandResult, run_command, write_file }
 import ./answers { Asked, conflicts_in }
 import ./audit { expect_true_chains, read_report }
@@ -853,12 +852,16 @@ test "remarks change nothing in the answer but its line numbers" (
   styles: [Style; 3],
   asked: Asked?,
 ) with scenarios {
+  var plain_styles = copy styles
+  for edit style in plain_styles {
+    style.first_remarks = [none, none]
+    style.last_remarks = [none, none]
+  }
+
   remarked = export(entries, styles, at => entries[at].cells())
   plain = export(
     entries.map(entry => Entry { ..entry, remarks_above: [none, none] }),
-    arrays.map(styles, style => {
-      Style { ..style, first_remarks: [none, none], last_remarks: [none, none] }
-    }),
+    plain_styles,
     at => entries[at].cells(),
   )
   options = asked?.options() else ""
