@@ -137,25 +137,25 @@ With any option, a person with nothing to show is left out. If that's everyone, 
 **Proved of reading** ([src/layout.stet](src/layout.stet) defines what a file says):
 - Taking out the remarks only empties lines that start with `#` outside quotes. Every other line
   keeps its text and its place in the file.
-- A valid record's cells always pass the check of whether they look like a record.
-- A file that's accepted gives one record for each remaining row below the header that isn't blank,
-  with that row's kind, names and times.
+- In a file that's accepted, each row below the header gives one record, with that row's kind, names
+  and times, unless it's blank or was taken out as a remark.
 - The check of a header passes exactly when it has each of the six columns once. The check of a
   row's kind, names and times never refuses a valid record.
 - A report is only printed once every file has been accepted, and it's worked out from all of their
   records and no others.
+- A time such as `2024-03-31T09:30:00+02:00`, with no fraction, is accepted and means what RFC 3339
+  says, if it's in the years 0 to 9999 in UTC. No written date or time is taken for an open end.
 
-This proof takes each time to be whatever the program's own parser makes of it. Of that parser it's
-proved that a timestamp with no fraction is accepted and means what RFC 3339 says, and that no
-written time is taken for an open end. Dates, and the refusal of other times, are only tested. So
-are line numbers, that a row with the wrong number of cells is refused, and that a good file is
-accepted as a whole. The proof takes the rows as CSV gives them, so the search for stray quotes is
-only tested too: on generated notes, and on every way to put ditto marks in up to four columns of a
-small file.
-
-Which of the lines that start with `#` are remarks, and which are rows, is only tested. So is that
-remarks change nothing in the answer but its line numbers, by running generated files and questions
-with and without them.
+**Only tested of reading:**
+- Which lines that start with `#` are remarks, and which are records. It's proved that a valid
+  record's cells look like a record, but not that its line is kept. One with a mistake should stop
+  the run, but can be skipped as a remark, even if it's a denial ([REVIEWS.md](REVIEWS.md)).
+- That line numbers are right, and that remarks change nothing else in the answer. Generated files
+  and questions are run with and without remarks.
+- That stray quotes lose no record. This is tried on generated notes, and on every way to put ditto
+  marks in up to four columns of a small file.
+- What a date means, and which other times are accepted or refused.
+- That a row with the wrong number of cells is refused, and that a good file is accepted as a whole.
 
 **Proved of the calculation,** for any records ([src/meaning.stet](src/meaning.stet) defines a chain,
 and [src/history.stet](src/history.stet) has the main claims):
@@ -181,14 +181,13 @@ and [src/history.stet](src/history.stet) has the main claims):
   once each and in order, and a pair's intervals are in order and never touch.
 - No report is printed if the question has a person with no record, or a role with no rule.
 
-That an answer has the very chains of the full report, in the same order, is only tested. So are
-which unknown name is reported, and the two one-line checks of whether a person or a role was asked
-about, which the claims share with the code.
+It's only tested that the options pick the right people, roles and period, that an answer has the
+full report's chains in the same order, and that the first unknown name is the one reported.
 
-**Proved of printing:** once the command line has been read as files and a question, the exit code is
-only 0 if the text for each person asked about was printed, in order, or `nothing found` if there's
-no such text and some option was given. Reading the command line, with its times and names, is only
-tested, and so is turning a person's intervals, conflicts and chains into that text.
+**Proved of printing:** once the command line is accepted, exit code 0 means that the text for each
+person asked about was printed, in order. If a question leaves no text, `nothing found` was printed.
+Reading the command line is only tested, and so is turning a person's intervals, conflicts and
+chains into that text.
 
 **Tested end to end:** generated records are spread over three untidy files with remarks, and the
 report is read back. Its intervals are compared with a plain model, each file and line that it cites
