@@ -70,3 +70,80 @@ README.md or NOTES.md names each of these gaps. Each was tried, and could hurt a
 
 No page named this one: `9999-12-31T23:59:59-05:00`, which an export may write for "never", falls in
 the year 10000 in UTC. It's refused, by a message that asks for a time in whole seconds.
+
+## 2027-01-07, at 88a31b5 (a second look, where the first didn't go)
+
+The code hasn't changed since the review above, so its bugs are still open. Tried through the built
+program:
+- 33 pairs of names that look alike, and ditto marks around rows that have a slip.
+- 40,000 generated runs of one to three untidy files, with byte order marks, quoted and repeated
+  headings, odd remarks, and in some one bad value. Every record was cited at its own line, and
+  every bad value was reported at its line.
+- Spreadsheet errors, files that were appended to or sorted, CR CR LF, other spellings of times, odd
+  file names, and a closed standard output or error.
+- 100,000 people in one group with thousands of rules, and narrow questions about large files.
+
+### Bugs, worst first
+
+`HEADER` stands for `kind,subject_type,subject,target,from,until`.
+
+**1. Some names that differ only by case or by the style of a quote get no warning,** so a denial
+misses in silence. One export has a Turkish name in capitals:
+
+    HEADER
+    grant,person,Yılmaz,pay,,
+    deny,group,Leavers,pay,,
+    member,person,YILMAZ,Leavers,2024-06-01,
+
+- Right: a warning at line 4. README.md promises one for names that "differ only by case, by
+  invisible characters, or by the style of their spaces, dashes or quotes", and nothing here is
+  misspelled. `Weiß` and `WEISS` get one.
+- Seen: `"Yılmaz" held "pay" at all times`, exit 0 and no warning. The full report also says that
+  `YILMAZ` was never granted a role, but `--person Yılmaz` leaves out even that hint.
+- Missed in the same way: `Ali` and `ALİ`; `O'Brien` and `OʼBrien` (U+02BC), `O´Brien` (U+00B4) or
+  `O＇Brien` (U+FF07); `Jan "JJ" Roth` and `Jan „JJ“ Roth` or `Jan «JJ» Roth`; and `A-B` and `A−B`
+  (U+2212). Yet `O’Brien` and `Jan “JJ” Roth` are warned of.
+
+**2. Ditto marks in one column swallow a denial whose kind has a slip.**
+
+    HEADER,note
+    grant,person,Ann,pay,,,"
+    denied,person,Ann,pay,2024-06-01,,"
+
+- Right: exit 1, as without the two quotes. By NOTES.md's rules 6 and 7, a record that can't be
+  understood is never skipped, and lone quotes never make one vanish. README.md describes a check
+  that looks for a valid kind, but its limits only excuse stray quotes in different columns.
+- Seen: `"Ann" held "pay" at all times`, exit 0 and no warning. It's the same if the kind is left
+  blank, or is `deny` with a zero-width space after it.
+
+**3. Broken CSV is reported at the wrong line, in a row of several lines that starts with `#`.**
+This is minor, since the file is still refused.
+
+    ticket,note,HEADER
+    #2,"left, see
+    the 5" binder",deny,person,Ann,pay,,
+
+- Right: line 2, where the row begins, by NOTES.md's rule 13. That's the line given with `T2`.
+- Seen: line 3, and `an unquoted cell contains a quote`, though the cell is quoted.
+
+### For the owner to decide
+
+README.md or NOTES.md allows each of these. Each was tried, and could hurt a user. The first four
+lose a denial, with exit 0 and no warning.
+- **A spreadsheet's error in the first column makes a record a remark.** `#N/A,person,Ann,pay,,` is
+  skipped under `HEADER`, and so is `#VALUE!,,deny,person,Ann,pay` under `from,until,kind,…`. Nobody
+  typed that `#` to switch the record off, and with `N/A` the file is refused.
+- **A record that's appended to an export can join its last remark.** If the file ends with
+  `# End of export` and no line break, `echo deny,person,Ann,pay,, >> export.csv` adds nothing.
+- **Above the header, even a valid record is a remark if it starts with `#`.** `LC_ALL=C sort` puts
+  `#2,deny,person,Ann,pay,,` above `ticket,kind,…`. If all its tickets start with `#`, the file is
+  then accepted as having no records.
+- **A group that's entered as a person** passes nothing on to its members, as in
+  `member,person,Temps,Barred,,`. If `Barred` has another member, the only hint is
+  `"Temps" was never granted a role`. The opposite slip is warned of.
+- **A narrow question can be slow.** With 100,000 people in a group that has 1,000 other roles,
+  `--role pay` takes 34 s to print three lines, and 0.2 s without those roles. With 20,000 people
+  whose group has a grant for each day of ten years, asking about one day takes 20 s.
+
+No page names this one: the full report on 100,000 people takes 19 s if their group is denied 10,000
+roles that they're never granted, and 1 s if it's denied 500.
