@@ -888,3 +888,29 @@ test "a denial that starts with a ticket number still wins" with scenarios {
       """,
   )
 }
+
+const wrong_width = "a row has a different number of cells than the header"
+
+test "a denial that starts with # and lacks a cell is refused" with scenarios {
+  expect_bad_line(
+    "ticket,note,{header}#1,,grant,person,Ann,pay,,\n#2,deny,person,Ann,pay,2024-06-01,\n",
+    3,
+    wrong_width,
+  )
+}
+
+test "a spreadsheet's error in place of a kind is refused" with scenarios {
+  expect_bad_line(
+    "{header}grant,person,Ann,pay,,\n#N/A,person,Ann,pay,,\n",
+    3,
+    "'kind' must be member, grant or deny",
+  )
+}
+
+test "a lone CR can't hide a denial in a remark above the header" with scenarios {
+  expect_bad_line(
+    "# Leavers\r{header.trim()}\rdeny,person,Ann,pay,,\r# Grants\n{header}grant,person,Ann,pay,,\n",
+    1,
+    "a CR isn't followed by an LF",
+  )
+}
