@@ -914,3 +914,25 @@ test "a lone CR can't hide a denial in a remark above the header" with scenarios
     "a CR isn't followed by an LF",
   )
 }
+
+test "a header may start with #" with scenarios {
+  expect_answer(
+    "# Offices: Leeds, York, Hull, Bath\r\n"
+      + "#,kind,subject_type,subject,target,from,until\r\n"
+      + "# Rules,,,,,,\r\n"
+      + "#1,grant,person,Ann,pay,,\r\n"
+      + "2,deny,person,Ann,pay,2024-06-01,\r\n"
+      + "# End of export\r\n",
+    "a.csv",
+    """
+      "Ann" held "pay" until 2024-06-01
+        granted until 2024-06-01 by
+          a.csv:4: person "Ann" is granted "pay" at all times
+      "Ann" was denied "pay" from 2024-06-01 onward
+        granted from 2024-06-01 onward by
+          a.csv:4: person "Ann" is granted "pay" at all times
+        denied from 2024-06-01 onward by
+          a.csv:5: person "Ann" is denied "pay" from 2024-06-01 onward
+      """,
+  )
+}
