@@ -20,22 +20,47 @@ pub spec fn are_records_in(records: [Record], file: Str, text: Str) -> Bool {
 spec data Lines { items: List<List<u8>> }
 
 // Says that `plain` has the text's lines, each in its place, but some that could be remarks are
-// empty.
+// empty. None of those could be a record.
 pub spec fn lacks_only_remarks(plain: [u8], text: [u8]) -> Bool {
+  lines = text.parts('\n')
   any kept: Lines {
-    plain == kept.items.join("\n") and are_kept(kept.items, text.parts('\n'))
+    plain == kept.items.join("\n") and kept.items.size == lines.size and are_kept(kept.items, lines)
   }
 }
 
+// `kept` is what's left of the first few lines.
 pub spec fn are_kept(kept: [List<u8>], lines: [List<u8>]) -> Bool {
-  kept.size == lines.size and every at, line in lines {
-    kept[at] == line or (kept[at].size == 0 and could_be_remark(line, kept[..at]))
+  kept.size <= lines.size and every at, left in kept {
+    left == lines[at]
+      or (left.size == 0
+        and could_be_remark(lines[at], kept[..at])
+        and not could_be_damaged_record(csv.without_bom(lines[at], at == 0))
+        and not starts_with_record(text_from(lines, at)))
   }
 }
 
 // After an odd number of quotes, a line is inside a quoted cell. Those in remarks don't count.
 spec fn could_be_remark(line: [u8], kept_above: [List<u8>]) -> Bool {
   csv.without_bom(line, kept_above.size == 0).starts_with("#") and quotes_in(kept_above) % 2 == 0
+}
+
+// A record has six cells or more, and text in four of them. So if one cell is missing or wrong, its
+// line still has four commas, and some text after one.
+pub spec fn could_be_damaged_record(line: [u8]) -> Bool {
+  line.count_occurrences(",") >= 4 and any comma in 0..line.size {
+    line[comma] == ',' and any at in comma..line.size { line[at] != ',' and line[at] != '\r' }
+  }
+}
+
+// Says that the first row, however many lines it takes, is a valid record under some header.
+pub spec fn starts_with_record(text: [u8]) -> Bool {
+  any headings: Row, row: Row, record: Record {
+    csv.is_next_row(row.cells, text, ',', true) and says(headings.cells, row.cells, record)
+  }
+}
+
+pub spec fn text_from(lines: [List<u8>], at: Int) -> List<u8> {
+  if 0 <= at <= lines.size { csv.without_bom(lines[at..].join("\n"), at == 0) } else { [] }
 }
 
 pub spec fn quotes_in(lines: [List<u8>]) -> Int { lines.sum(line => line.count_occurrences("\"")) }

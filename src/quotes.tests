@@ -53,10 +53,7 @@ test "stray quotes in the notes never make a record vanish" (
   }
 
   records = parse_records("in.csv", text) catch _ {
-    is_header_a_remark = text.starts_with("#")
-    expect is_header_a_remark
-      or heading.has_stray_quote
-      or rows.any(row => row.note.has_stray_quote)
+    expect heading.has_stray_quote or rows.any(row => row.note.has_stray_quote)
     return
   }
 

@@ -2,7 +2,10 @@
 // first cell is a ticket number or a channel's name. That isn't free text, and could be a denial.
 import csv
 import unicode
-import ./layout { are_headings_of, are_kept, lacks_only_remarks, quotes_in, says }
+import ./layout {
+  are_headings_of, are_kept, could_be_damaged_record, lacks_only_remarks, quotes_in, says,
+  starts_with_record, text_from,
+}
 import ./quotes { is_kind }
 import ./records { Record }
 
@@ -19,7 +22,9 @@ pub fn without_remarks(text: Str) -> Text {
   var header: Header? = none, is_in_quotes = false
   lines = text.split('\n').list()
   for at, line in lines {
-    invariant are_kept(kept, lines[..at]) and is_in_quotes == (quotes_in(kept) % 2 == 1)
+    invariant kept.size == at and are_kept(kept, lines)
+    invariant is_in_quotes == (quotes_in(kept) % 2 == 1)
+    invariant if at < lines.size { rest == text_from(lines, at) }
 
     written = if at == 0 { line.trim_prefix(byte_order_mark) } else { line }
     if not is_in_quotes and is_remark(written, rest, header) {
@@ -30,14 +35,30 @@ pub fn without_remarks(text: Str) -> Text {
       if line.count("\"") % 2 == 1 { is_in_quotes = not is_in_quotes }
     }
 
+    proof next_line_follows(lines, at)
     rest = rest.cut('\n').1 else ""
   }
 
   kept.join("\n")
 }
 
+proof fn next_line_follows(lines: [List<u8>], at: Size) {
+  require at < lines.size, not lines[at].has('\n')
+  claim if at + 1 < lines.size { text_from(lines, at).cut('\n').1 == text_from(lines, at + 1) }
+
+  if at + 1 < lines.size {
+    first = csv.without_bom(lines[at], at == 0)
+    prove lines[at..].join("\n") == lines[at] + "\n" + text_from(lines, at + 1)
+    prove text_from(lines, at) == first + "\n" + text_from(lines, at + 1)
+  }
+}
+
 // `rest` is the file from the start of this line, since a row may run over several.
 fn is_remark(line: Str, rest: Str, header_above: Header?) -> Bool {
+  claim if result { line.starts_with("#") }
+  claim if result { not could_be_damaged_record(line) }
+  claim if result { not starts_with_record(rest) }
+
   if not line.starts_with("#") { return false }
   header = header_above else return true
 

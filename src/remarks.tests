@@ -90,3 +90,103 @@ test "a lone CR can't hide a record in a remark" {
     problem: :bad_csv(:bare_cr),
   }
 }
+
+// What a file gives, apart from the names in it.
+type Reading = records(List<Int>) | refused(BadLine)
+
+fn reading_of(text: Str) -> Reading {
+  :records(lines_of_records(text) catch e { return :refused(e) })
+}
+
+type Position = Int where 0 <= it < 8
+
+table Note | written: Str {
+  blank    | ""
+  ticket   | "#4711"
+  quoted   | "\"Lee, Ann\""
+  long     | "\"see\n#4712\""
+}
+
+// Each swap changes the order of the columns.
+data Layout { notes: [Note?; 2], swaps: List<(Position, Position)>, has_mark: Bool, has_cr: Bool }
+
+// Returns each column's heading, and its cell in a denial.
+fn Layout.columns(self) -> List<(Text, Text)> {
+  var pairs: List<(Text, Text)> = [
+    ("subject", "Ann"),
+    ("kind", "deny"),
+    ("subject_type", "person"),
+    ("target", "pay"),
+    ("from", ""),
+    ("until", ""),
+  ]
+  for note in @notes {
+    if note is some(one) { pairs.insert(pairs.size / 2, ("note", one.written)) }
+  }
+
+  for (one, other) in @swaps { pairs.swap(one % pairs.size, other % pairs.size) }
+  pairs
+}
+
+fn Layout.header(self) -> Text { @columns().map(pair => pair.0).join(",") }
+
+fn Layout.denial(self) -> List<Text> { @columns().map(pair => pair.1) }
+
+fn Layout.file(self, rows: [Text]) -> Text {
+  (mark, end) = (if @has_mark { "\u{feff}" } else { "" }, if @has_cr { "\r\n" } else { "\n" })
+  mark + rows.map(row => row + end).join("")
+}
+
+// Puts the cells below the header, and then above it.
+fn expect_hash_is_letter(layout: Layout, cells: [Text]) {
+  (row, header) = (cells.join(","), layout.header())
+  expect reading_of(layout.file([header, "#{row}"])) == reading_of(layout.file([header, "T{row}"]))
+  expect reading_of(layout.file(["#{row}", header])) == reading_of(layout.file(["T{row}", header]))
+}
+
+test "a valid record is never a remark, wherever it stands" (layout: Layout) {
+  (first, cells) = (layout.columns()[0].0, layout.denial())
+  if first is "subject" | "target" | "note" and not cells[0].starts_with("\"") {
+    expect_hash_is_letter(layout, cells)
+  }
+}
+
+test "nor is a record of one line that lacks a cell, or has a wrong one" (layout: Layout) {
+  cells = layout.denial().map(cell => cell.replace("\n", " "))
+  for at in 0..cells.size {
+    expect_hash_is_letter(layout, cells[..at] + cells[at + 1..])
+    for wrong in ["", "N/A", "\"", "a\rb"] {
+      expect_hash_is_letter(layout, cells[..at] + ["{wrong}"] + cells[at + 1..])
+    }
+  }
+}
+
+test "nor is a header" (layout: Layout) {
+  (header, denial) = (layout.header(), layout.denial().join(","))
+  expect reading_of(layout.file(["#,{header}", "#1,{denial}"])) == :records([2])
+}
+
+table Piece | written: Str {
+  nothing   | ""
+  space     | " "
+  words     | " Leeds and York"
+  inches    | " 5\" binder"
+  opening   | "\"see"
+  kind      | "deny"
+}
+
+test "other text is a remark if it has three commas at most, or only commas after its first" (
+  layout: Layout,
+  first: Piece,
+  rest: List<Piece>,
+) {
+  line = "#" + ([first] + rest).map(piece => piece.written).join(",")
+  header = "n,{layout.header()}"
+  denial = "1,{layout.denial().join(",")}"
+  reading = reading_of(layout.file([line, header, line, denial, line]))
+  if rest.size <= 3 or rest.all(piece => piece == :nothing) {
+    expect reading == :records([4])
+  } else {
+    expect reading is :refused(BadLine { line: 1, .. })
+  }
+}
