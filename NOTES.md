@@ -1,14 +1,7 @@
 # Notes
 
 ## Open questions about the spec
-- Is `#4711,deny,person,Ann,pay,,` a remark, under the header `ticket,kind,…`? It starts with `#`,
-  but it was a denial before there were remarks, and skipping it would break rules 1 and 6. So it's
-  still a row. The price is that in such a file, a `#` in front of a record doesn't switch it off.
-- Should a header that starts with `#`, as in `#,kind,…`, still be read? It's now a remark, as the
-  ticket has it, so the file is refused until that heading is quoted or renamed.
-- Which line should be given for broken CSV in a row of several lines? It used to be the line of the
-  fault, and the ticket on remarks keeps old answers. But it also has rule 13, so it's now the line
-  where the row begins, even in a file with no remarks.
+None.
 
 ## Rules that must always hold
 1. Nobody is shown holding a role at an instant when a denial reaches them, directly or through
@@ -31,6 +24,8 @@
     names gets no report.
 12. A file's remarks change nothing in the answer but its line numbers.
 13. Each line number that's shown is the line of the file where that row begins.
+14. A valid record is never skipped as a remark, nor is a one-line record that lacks one cell or has
+    one wrong.
 
 ## Other rules
 - A span whose `until` isn't after its `from` is refused. Equal dates usually mean that the writer
@@ -45,8 +40,10 @@
 - Empty lines are skipped. So are rows with only blank cells, though below the header they need as
   many cells as it has. So there, a line of only spaces or a short blank row is refused.
 - A file needn't end with a line break.
-- A line that starts with `#` is a row, and not a remark, if it looks like a record and is below a
-  header whose first column could start with `#`: `subject`, `target` or one that's ignored.
+- A line that starts with `#` is a row, however few commas it has, if CSV reads a row of six cells or
+  more from there, with a kind in one and `person` or `group` in another.
+- So is one that looks like a record, and is below a header whose first column could start with `#`:
+  `subject`, `target` or one that's ignored.
 - A line looks like a record if it has two of these three: a kind under `kind`, `person` or `group`
   under `subject_type`, and as many cells as the header. If it has too many cells, those two may be
   that much further right. It's tried as CSV, and again with its quotes left out. If it isn't valid

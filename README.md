@@ -34,17 +34,20 @@ file whose ditto marks lose a record by being in different columns.
 
 A line of free text that starts with `#` is a remark, as in `# from HR, 5" binder`. Any number may
 stand above the header, between rows or at the end, and the first may follow a byte order mark.
-- A remark ends where its line does, and its commas and quotes mean nothing.
+- A remark ends where its line does, and its quotes mean nothing.
 - Remarks are never printed or warned of, but they count as lines. Each line number in the report, a
   warning or an error is the line of the file where that row begins.
 - A `#` later in a line is ordinary text, even after spaces, and so is one inside a quoted note.
 - A file with nothing but remarks is refused, as an empty one is.
 
-**A record isn't free text.** If the first column is `subject`, `target` or one that's ignored, a
-record can start with `#`, as `#4711,deny,person,Ann,pay,,` does. So in such a file, a line that
-looks like a record is read as a row, and refused if it has a mistake. [NOTES.md](NOTES.md) has the
-exact test. With any other first column, such as `kind`, `#deny,person,Ann,pay,,` is a remark.
-A header that starts with `#` is always a remark, so write that heading as `"#"`.
+**A remark may have three commas at most.** A line that starts with `#` and has four or more is a
+row, wherever it stands, and is read or refused as if `#` were a letter. So `#,kind,…` is a header,
+`#4711,deny,person,Ann,pay,,` is a denial under a first column of tickets, and
+`#deny,person,Ann,pay,,` is refused. The exception is a line with only commas from its first comma
+on, as a spreadsheet saves `# Rules,,,,,`.
+
+A line with fewer commas is a row too if it begins a record of several lines, or looks like a record
+that's cut short. [NOTES.md](NOTES.md) has the exact test.
 
 ## The report
 
@@ -122,9 +125,10 @@ With any option, a person with nothing to show is left out. If that's everyone, 
   Reword the note, or put it on one line.
 - Stray quotes in different columns can still lose a record, if they have text beside them, as in
   `"as above`, or if the rows that they join have the wrong number of cells.
-- A record that starts with `#` can pass for a remark if it has two mistakes, such as a misspelled
-  kind and a missing cell. And where records can start with `#`, a remark that's very like one, such
-  as `# by, member, group`, is refused.
+- A remark with four or more commas is usually refused, or counts if it's a valid record. If it names
+  the six columns above the header, it becomes the header, and the real one is refused. And where
+  records can start with `#`, a remark that's very like one, such as `# by, member, group`, is refused.
+- A badly broken record can still pass for a remark or a note, or be reported at a later line.
 - Time and memory grow with the groups that each membership leads to, even those with no rules:
   10,000 shifts that each lead to 2,000 groups take about 10 seconds and 2 GB, and 100,000 people
   who each reach 2,000 groups take about 20 seconds.
@@ -137,6 +141,8 @@ With any option, a person with nothing to show is left out. If that's everyone, 
 **Proved of reading** ([src/layout.stet](src/layout.stet) defines what a file says):
 - Taking out the remarks only empties lines that start with `#` outside quotes. Every other line
   keeps its text and its place in the file.
+- A line that begins a valid record is never taken out, whatever the header, wherever it stands and
+  however many lines the record takes. Nor is a line with four or more commas and text after one.
 - In a file that's accepted, each row below the header gives one record, with that row's kind, names
   and times, unless it's blank or was taken out as a remark.
 - The check of a header passes exactly when it has each of the six columns once. The check of a
@@ -147,9 +153,9 @@ With any option, a person with nothing to show is left out. If that's everyone, 
   says, if it's in the years 0 to 9999 in UTC. No written date or time is taken for an open end.
 
 **Only tested of reading:**
-- Which lines that start with `#` are remarks, and which are records. It's proved that a valid
-  record's cells look like a record, but not that its line is kept. One with a mistake should stop
-  the run, but can be skipped as a remark, even if it's a denial ([REVIEWS.md](REVIEWS.md)).
+- That a record of one line that lacks a cell, or has a wrong one, has those four commas, and so is
+  never skipped. This is tried on each cell, in generated layouts.
+- That free text is taken out as a remark, and which other lines with few commas are rows.
 - That line numbers are right, and that remarks change nothing else in the answer. Generated files
   and questions are run with and without remarks.
 - That stray quotes lose no record. This is tried on generated notes, and on every way to put ditto

@@ -15,7 +15,7 @@ table Remark | written: Str {
   closing    | "# and the new one\""
   kinds      | "# Kinds: member, grant, deny"
   as_wide    | "# Rules,,,,,,"
-  headings   | "# Columns: note, kind, subject_type, subject, target, from, until"
+  headings   | "# Columns: note, kind, subject_type, subject"
 }
 
 type Remarks = [Remark?; 2]

@@ -20,8 +20,8 @@ import ./warnings
 // excludes its until.
 //
 // A line of free text that starts with # is a remark, unless it's inside a quoted note. Remarks are
-// skipped, but count as lines. A record that starts with a name or a note such as #4711 is still
-// a record.
+// skipped, but count as lines. A remark may have three commas at most, unless it has only commas
+// from the first one on. With more it's a row, so a # doesn't switch a record off.
 //
 // The options narrow the report, and may be combined. An empty answer is "nothing found".
 data Options {

@@ -834,7 +834,7 @@ test "an indented # starts no remark" with scenarios {
 
 test "a file with nothing but remarks is refused as an empty file is" with scenarios {
   expect_bad_line(
-    each("", "# Exported on 2024-07-01\n# End of export\n", "\u{feff}#\r\n#", "#,{header}"),
+    each("", "# Exported on 2024-07-01\n# End of export\n", "\u{feff}#\r\n#", "# Rules,,,,,\n"),
     1,
     "the header has no 'kind' column",
   )
@@ -912,6 +912,14 @@ test "a lone CR can't hide a denial in a remark above the header" with scenarios
     "# Leavers\r{header.trim()}\rdeny,person,Ann,pay,,\r# Grants\n{header}grant,person,Ann,pay,,\n",
     1,
     "a CR isn't followed by an LF",
+  )
+}
+
+test "free text with four commas is refused" with scenarios {
+  expect_bad_line(
+    "{header}grant,person,Ann,pay,,\n# Offices: Leeds, York, Hull, Bath, Derby\n",
+    3,
+    wrong_width,
   )
 }
 

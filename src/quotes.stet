@@ -30,7 +30,7 @@ pub fn rows_as_typed(row: [Text]) -> List<List<Text>> {
 
     lines = cell.split('\n').list()
     for at, line in lines {
-      // A remark is no row. If it's really a record, then `swallows_record` finds it.
+      // This may be a remark. If it's really a record, then `swallows_record` finds it.
       if 0 < at < lines.size - 1 and line.starts_with("#") { continue }
       if at > 0 { rows.push(replace(edit cells, [])) }
       for piece in line.split(',') { cells.push(piece) }

@@ -1,5 +1,5 @@
-// Takes the remarks out of a file, before it's read as CSV. A record can start with # too, if its
-// first cell is a ticket number or a channel's name. That isn't free text, and could be a denial.
+// Takes the remarks out of a file, before it's read as CSV. A row can start with # too, as with a
+// ticket number or a spreadsheet's #N/A. That isn't free text, and could be a denial.
 import csv
 import unicode
 import ./layout {
@@ -59,7 +59,11 @@ fn is_remark(line: Str, rest: Str, header_above: Header?) -> Bool {
   claim if result { not could_be_damaged_record(line) }
   claim if result { not starts_with_record(rest) }
 
-  if not line.starts_with("#") { return false }
+  if not line.starts_with("#") or has_commas_of_row(line) { return false }
+
+  // A record of several lines may have few commas on its first.
+  row = first_row(rest)
+  if could_be_record(row) { return false }
   header = header_above else return true
 
   // An editor may show a lone CR as a line break.
@@ -68,8 +72,18 @@ fn is_remark(line: Str, rest: Str, header_above: Header?) -> Bool {
   if not header.may_start_with_hash { return true }
 
   // A stray quote stops CSV from reading a record, and then a line may be just a part of one.
-  (row, typed) = (first_row(rest), cells_ignoring_quotes(line))
+  typed = cells_ignoring_quotes(line)
   not (header.fits(row) or header.fits(typed) or (row.is_empty() and header.fits_part(typed)))
+}
+
+// A record that lacks a cell still has four. But a spreadsheet pads a remark with commas too.
+fn has_commas_of_row(line: Str) -> Bool {
+  line.count(",") >= 4 and line.trim_suffix("\r").trim_end_chars(",").has(',')
+}
+
+// This needs no header, since sorting a file can put its records above that.
+fn could_be_record(cells: [Text]) -> Bool {
+  cells.size >= 6 and cells.any(cell => is_kind(cell)) and cells.any(cell => is_subject_type(cell))
 }
 
 // Says that the cells look like a record. One with a mistake has to count, so that it's reported.

@@ -25,14 +25,14 @@ test "the lines of a quoted note belong to that note" {
   }
 }
 
-test "a # in front of a record makes a remark, if no record could start that way" {
+test "a # in front of a record is refused, if no record could start that way" {
   text = each(
     "{columns}\n#deny,person,Ann,pay,,",
     "Subject_Type,kind,subject,target,from,until\n#person,deny,Ann,pay,,",
     "from,until,kind,subject_type,subject,target\n#,,deny,person,Ann,pay",
     "\u{feff}until,from,kind,subject_type,subject,target\n#2024-01-01,,deny,person,Ann,pay",
   )
-  expect lines_of_records(text).is_empty()
+  expect lines_of_records(text) fails BadLine { line: 2, .. }
 }
 
 test "a record whose first cell starts with # is still read" {
@@ -76,11 +76,21 @@ test "free text is a remark whatever the first column is" {
     "# by role, date, person",
     "# Rules,,,,,,",
     "# 5\" binder, by group, person, member",
-    "# was: deny,person,Ann,pay,,",
+    "# was: deny,person,Ann,pay",
     "# see,\"the old list",
     "# one\rtwo, deny\r\r",
   )
   expect lines_of_records("note,{columns}\n{remark}\n\"a\",deny,person,Ann,pay,,\n{remark}") == [3]
+}
+
+test "a line with few commas is still a row if it looks like a record" {
+  row = each("#1,deny,person", "#1,deny,person,Ann", "# Leave\rx,deny,person")
+  expect lines_of_records("ticket,{columns}\n{row}\n") fails BadLine { line: 2, .. }
+}
+
+test "a record above the header is refused, even if each of its lines could be a remark" {
+  text = "#ops,deny,group,\"see\n#2\",pay,,\nsubject,kind,subject_type,note,target,from,until\n"
+  expect lines_of_records(text) fails BadLine { line: 1, .. }
 }
 
 test "a lone CR can't hide a record in a remark" {
