@@ -43,8 +43,8 @@ stand above the header, between rows or at the end, and the first may follow a b
 **A remark may have three commas at most.** A line that starts with `#` and has four or more is a
 row, wherever it stands, and is read or refused as if `#` were a letter. So `#,kind,…` is a header,
 `#4711,deny,person,Ann,pay,,` is a denial under a first column of tickets, and
-`#deny,person,Ann,pay,,` is refused. The exception is a line with only commas from its first comma
-on, as a spreadsheet saves `# Rules,,,,,`.
+`#deny,person,Ann,pay,,` is refused, by a message that adds this limit. The exception is a line with
+only commas from its first comma on, as a spreadsheet saves `# Rules,,,,,`.
 
 A line with fewer commas is a row too if it begins a record of several lines, or looks like a record
 that's cut short. [NOTES.md](NOTES.md) has the exact test.

@@ -80,7 +80,7 @@ fn Style.line_end(self) -> Str {
   if @has_cr { "\r\n" } else { "\n" }
 }
 
-fn Style.line(self, cells: [Text]) -> Text {
+pub fn Style.line(self, cells: [Text]) -> Text {
   List.filled_by(cells.size, at => cells[(at + @rotation) % cells.size]).join(",")
 }
 

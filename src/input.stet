@@ -8,7 +8,7 @@ import ./layout {
 }
 import ./quotes { count_joined_records, rows_as_typed, swallows_record }
 import ./records { Kind, Origin, Record, Subject }
-import ./remarks { without_remarks }
+import ./remarks { has_too_many_commas, without_remarks }
 import ./spans { Instant, Span, open_end, open_start }
 
 // Other columns are ignored. None of these is optional, or a misspelled heading would quietly make
@@ -29,6 +29,12 @@ pub type Problem =
   | empty_span
 
 pub data BadLine { line: Int, problem: Problem }
+
+// `text` is the file that has the line.
+pub fn BadLine.message(self, text: Str) -> Text {
+  if not has_too_many_commas(text, @line) { return @problem.message() }
+  "{@problem.message()} (a remark may have three commas at most)"
+}
 
 pub fn Problem.message(self) -> Text {
   match self {

@@ -184,6 +184,8 @@ test "a crowded world gives the model's report" (entries: [Entry; 32], styles: [
   expect_model_report(entries, styles)
 }
 
+const hint = " (a remark may have three commas at most)"
+
 const name_rule = "must be a name, on one line and without control characters"
 
 const time_rule = "must be blank, a date such as 2024-03-31, "
@@ -237,7 +239,9 @@ test "a bad row anywhere stops the run, and the first one is reported" (
   var errors = List<(Int, Text)>()
   for at, entry in entries {
     mistake = mistakes[at] else continue
-    errors.push((entry.file, "roles: {written.places[at]}: {mistake.message()}\n"))
+    starts_with_hash = styles[entry.file].line(entry.cells()).starts_with("#")
+    message = mistake.message() + if starts_with_hash { hint } else { "" }
+    errors.push((entry.file, "roles: {written.places[at]}: {message}\n"))
   }
 
   errors.sort_by(((file, _)) => file)
@@ -895,7 +899,7 @@ test "a denial that starts with # and lacks a cell is refused" with scenarios {
   expect_bad_line(
     "ticket,note,{header}#1,,grant,person,Ann,pay,,\n#2,deny,person,Ann,pay,2024-06-01,\n",
     3,
-    wrong_width,
+    wrong_width + hint,
   )
 }
 
@@ -903,7 +907,7 @@ test "a spreadsheet's error in place of a kind is refused" with scenarios {
   expect_bad_line(
     "{header}grant,person,Ann,pay,,\n#N/A,person,Ann,pay,,\n",
     3,
-    "'kind' must be member, grant or deny",
+    "'kind' must be member, grant or deny" + hint,
   )
 }
 
@@ -911,7 +915,7 @@ test "a lone CR can't hide a denial in a remark above the header" with scenarios
   expect_bad_line(
     "# Leavers\r{header.trim()}\rdeny,person,Ann,pay,,\r# Grants\n{header}grant,person,Ann,pay,,\n",
     1,
-    "a CR isn't followed by an LF",
+    "a CR isn't followed by an LF" + hint,
   )
 }
 
@@ -919,8 +923,18 @@ test "free text with four commas is refused" with scenarios {
   expect_bad_line(
     "{header}grant,person,Ann,pay,,\n# Offices: Leeds, York, Hull, Bath, Derby\n",
     3,
-    wrong_width,
+    wrong_width + hint,
   )
+}
+
+test "the limit on commas is only mentioned for a row that starts with # and is over it"
+    with scenarios {
+  (text, line, message) = each(
+    ("\u{feff}# a, b, c, d, e\r\n{header}", 1, "the header has no 'kind' column" + hint),
+    ("ticket,{header}#1,deny,person,Ann\n", 2, wrong_width),
+    ("ticket,{header}#1,deny,person,Ann,pay,,\n2,deny,person,Ann,pay,\n", 3, wrong_width),
+  )
+  expect_bad_line(text, line, message)
 }
 
 test "a header may start with #" with scenarios {

@@ -76,7 +76,13 @@ fn is_remark(line: Str, rest: Str, header_above: Header?) -> Bool {
   not (header.fits(row) or header.fits(typed) or (row.is_empty() and header.fits_part(typed)))
 }
 
-// A record that lacks a cell still has four. But a spreadsheet pads a remark with commas too.
+// Says that the line with this number would be a row for its commas alone, though it starts with #.
+pub fn has_too_many_commas(text: Str, line_number: Int) -> Bool {
+  line = text.trim_prefix(byte_order_mark).split('\n').get(line_number - 1) else return false
+  line.starts_with("#") and has_commas_of_row(line)
+}
+
+// A record that lacks a cell still has four commas. But a spreadsheet pads a remark with them too.
 fn has_commas_of_row(line: Str) -> Bool {
   line.count(",") >= 4 and line.trim_suffix("\r").trim_end_chars(",").has(',')
 }
