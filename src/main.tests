@@ -273,6 +273,14 @@ test "ditto marks that swallow a denial are refused" with scenarios {
   )
 }
 
+test "ditto marks that swallow a denial with a mistyped kind are refused" with scenarios {
+  kind = each("denied", "", "deny\u{200b}")
+  expect_stray_quote(
+    2,
+    noted_header + "grant,person,Ann,pay,,,\"\n{kind},person,Ann,pay,2024-06-01,,\"\n",
+  )
+}
+
 test "ditto marks in the first column are refused" with scenarios {
   expect_stray_quote(
     3,
