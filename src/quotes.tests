@@ -61,31 +61,75 @@ test "stray quotes in the notes never make a record vanish" (
     == List.filled_by(rows.size, at => (rows[at].kind, "role{at}"))
 }
 
+// Each bit of `marks` puts a ditto mark in one note. Each line has some notes before its cells, and
+// the rest after them.
+fn with_ditto_marks(
+  lines: [List<Text>],
+  notes: Int,
+  before: Int,
+  marks: Int,
+  end: LineEnd,
+) -> Text {
+  var text = ""
+  for line in 0..lines.size {
+    var cells = copy lines[line]
+    for note in 0..notes {
+      is_ditto = ((marks >> (line * notes + note)) & 1) == 1
+      cells.insert(if note < before { 0 } else { cells.size }, if is_ditto { "\"" } else { "" })
+    }
+
+    text.add(cells.join(",") + end.written)
+  }
+
+  text
+}
+
+const valid_denial: List<Text> = ["deny", "person", "Ann", "pay", "", ""]
+
 // The harmful ways are too rare to be drawn, so this tries all the ways to put ditto marks in up to
 // two notes on each side of the header and of the rows.
 test "ditto marks in several columns never make a record vanish" {
   (before, after, records) = (each(0..=2), each(0..=2), each(1..=2))
   end = each(LineEnd.all)
-  notes = before + after
-  for marks in 0..1 << (notes * (records + 1)) {
-    var text = ""
-    for line in 0..=records {
-      var cells = columns
-      if line > 0 { cells = ["deny", "person", "Ann", "pay", "", ""] }
-      for note in 0..notes {
-        is_ditto = ((marks >> (line * notes + note)) & 1) == 1
-        cells.insert(if note < before { 0 } else { cells.size }, if is_ditto { "\"" } else { "" })
-      }
-
-      text.add(cells.join(",") + end.written)
-    }
-
-    found = parse_records("in.csv", text) catch _ {
+  (lines, notes) = ([columns] + List.filled(records, valid_denial), before + after)
+  for marks in 0..1 << (notes * lines.size) {
+    found = parse_records("in.csv", with_ditto_marks(lines, notes, before, marks, end)) catch _ {
       expect marks != 0
       continue
     }
 
     expect found.size == records
+  }
+}
+
+// Each has a mistake in one of the two cells that can betray a record.
+const bad_denials: List<List<Text>> = [
+  ["denied", "person", "Ann", "pay", "", ""],
+  ["", " GROUP", "Temps", "pay", "", ""],
+  ["deny", "user", "Ann", "pay", "", ""],
+]
+
+test "stray quotes in one column never hide a record's mistake" {
+  (bad, position) = (each(bad_denials), each(0..=6))
+  (one, other) = (each(Note.all), each(Note.all))
+  for lines in [[columns, bad, valid_denial], [columns, valid_denial, bad]] {
+    for last in Note.all {
+      text = line_of(lines[0], position, one.written, :lf)
+        + line_of(lines[1], position, other.written, :lf)
+        + line_of(lines[2], position, last.written, :lf)
+      expect parse_records("in.csv", text) fails BadLine { .. }
+    }
+  }
+}
+
+test "ditto marks in several columns never hide a record's mistake" {
+  (before, after, bad) = (each(0..=2), each(0..=2), each(bad_denials))
+  lines: List<List<Text>> =
+    each([columns, bad], [columns, bad, valid_denial], [columns, valid_denial, bad])
+  notes = before + after
+  for marks in 0..1 << (notes * lines.size) {
+    text = with_ditto_marks(lines, notes, before, marks, :lf)
+    expect parse_records("in.csv", text) fails BadLine { .. }
   }
 }
 
