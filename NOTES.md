@@ -53,10 +53,11 @@ None.
 - A file that's named twice is read twice, so its rules are listed twice.
 - A name with a control character, a line break or a mark that changes the direction of text is
   refused. The report doubles a name's quotes.
-- Ditto marks in different columns can join two rows by a cell that holds no kind. So a row is also
-  refused if, with its lone quotes taken as plain text, it holds a record that would be lost: a line
-  that's as wide as a valid header, with a kind under `kind`. This only covers quotes that are alone
-  in their cells, in rows with the right number of cells, as README.md's limits say.
+- Ditto marks in different columns can join two rows by a cell that betrays no record. So a row is
+  also refused if, with its lone quotes taken as plain text, it holds a record that would be lost: a
+  line that's as wide as a valid header, with a kind under `kind`, or `person` or `group` under
+  `subject_type`. This only covers quotes that are alone in their cells, in rows with the right
+  number of cells, as README.md's limits say.
 - In the search for stray quotes, a line break is an LF or a CR, and spaces are any that Unicode has.
 - Only the first mistake in the files is reported. In one row, a swallowed record comes before a
   wrong number of cells, a missing column or a bad value.

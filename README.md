@@ -26,9 +26,9 @@ means midnight UTC.
 
 A quoted note may run over several lines. But a stray `"` in the notes of two rows, such as a ditto
 mark, also makes one cell of all that's between them. So any cell with a line break, even in the
-header, is cut at its commas and line breaks. If a piece is just `member`, `grant` or `deny`, in any
-case and with any spaces around it, the file is refused at the line where that row begins. So is a
-file whose ditto marks lose a record by being in different columns.
+header, is cut at its commas and line breaks. If a piece is just `member`, `grant`, `deny`, `person`
+or `group`, in any case and with any spaces around it, the file is refused at the line where that row
+begins. So is a file whose ditto marks lose a record by being in different columns.
 
 ## Remarks
 
@@ -121,8 +121,8 @@ With any option, a person with nothing to show is left out. If that's everyone, 
   missing, and a row that's cut just after its last comma reads as a record with no end.
 - A misspelled person, such as `Ann` with a Cyrillic `А`, can miss a denial with no warning. So can
   a membership that names the wrong group, if that group is in use too.
-- An honest note of several lines is refused if a piece of it is just `member`, `grant` or `deny`.
-  Reword the note, or put it on one line.
+- An honest note of several lines is refused if a piece of it is just `member`, `grant`, `deny`,
+  `person` or `group`. Reword the note, or put it on one line.
 - Stray quotes in different columns can still lose a record, if they have text beside them, as in
   `"as above`, or if the rows that they join have the wrong number of cells.
 - A remark with four or more commas is usually refused, or counts if it's a valid record. If it names
@@ -158,8 +158,8 @@ With any option, a person with nothing to show is left out. If that's everyone, 
 - That free text is taken out as a remark, and which other lines with few commas are rows.
 - That line numbers are right, and that remarks change nothing else in the answer. Generated files
   and questions are run with and without remarks.
-- That stray quotes lose no record. This is tried on generated notes, and on every way to put ditto
-  marks in up to four columns of a small file.
+- That stray quotes lose no record, even one whose kind or subject type is mistyped. This is tried on
+  generated notes, and on every way to put ditto marks in up to four columns of a small file.
 - What a date means, and which other times are accepted or refused.
 - That a row with the wrong number of cells is refused, and that a good file is accepted as a whole.
 

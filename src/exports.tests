@@ -60,9 +60,9 @@ pub fn Entry.cells(self) -> List<Text> {
     :group(name) => ("group", name)
   }
 
-  // The note's second line has a row's commas, but no piece of it is a kind.
+  // The note's second line has a row's commas, but no piece of it is a kind or a subject type.
   note = match @clutter {
-    :with_long_note => "\"was:\ndenied,person,a,a,,,\"\"x\"\"\""
+    :with_long_note => "\"was:\ndenied,people,a,a,,,\"\"x\"\"\""
     :with_ticket => "#4711"
     else => ""
   }

@@ -1,5 +1,6 @@
 // Looks for records that stray quotes have swallowed. A ditto mark in the notes of two rows is
-// valid CSV, and makes one cell of all that's between them.
+// valid CSV, and makes one cell of all that's between them. Either its kind or its subject type
+// betrays a record, since the other may be mistyped.
 import unicode
 import ./records { Kind }
 
@@ -8,15 +9,18 @@ const cuts = ascii_set(",\r\n")
 
 // Real notes run over several lines too, so a line break alone isn't enough.
 pub fn swallows_record(row: [Text]) -> Bool {
-  row.any(cell => has_line_break(cell) and has_kind(cell))
+  row.any(cell => has_line_break(cell) and has_keyword(cell))
 }
 
-// Ditto marks in different columns can join rows with no kind in the cell that joins them. This
+// Ditto marks in different columns can join rows with no keyword in the cell that joins them. This
 // counts the whole records in a row of several lines, if its ditto marks are taken as plain text.
 pub fn count_joined_records(row: [Text], headings: [Text]) -> Int {
   if not row.any(cell => has_line_break(cell)) { return 0 }
-  at = headings.find_where(heading => heading == "kind") else return 0
-  rows_as_typed(row).count(cells => cells.size == headings.size and is_kind(cells[at]))
+  kind_at = headings.find("kind") else return 0
+  type_at = headings.find("subject_type") else return 0
+  rows_as_typed(row).count(cells => {
+    cells.size == headings.size and (is_kind(cells[kind_at]) or is_subject_type(cells[type_at]))
+  })
 }
 
 // Splits a row wherever ditto marks may have joined cells or rows. Other cells stay whole.
@@ -48,9 +52,15 @@ fn is_between_lone_quotes(cell: Str) -> Bool {
 
 fn has_line_break(text: Str) -> Bool { text.bytes.find_in(line_breaks) is not none }
 
-fn has_kind(text: Str) -> Bool { text.split_in(cuts).any(is_kind) }
+fn has_keyword(text: Str) -> Bool {
+  text.split_in(cuts).any(piece => is_kind(piece) or is_subject_type(piece))
+}
 
-// This has to take every spelling that the `kind` column does.
+// These two have to take every spelling that their columns do.
 pub fn is_kind(piece: Str) -> Bool {
   Kind.from_name(unicode.trim(piece).lower_ascii()) is not none
+}
+
+pub fn is_subject_type(piece: Str) -> Bool {
+  unicode.trim(piece).lower_ascii() is "person" | "group"
 }

@@ -10,15 +10,15 @@ table LineEnd | written: Str {
   cr_lf       | "\r\n"
 }
 
-// All of these are read as the kind.
+// All of these are read as the word.
 type Spelling = plain | capitals | padded | oddly_padded
 
-fn Spelling.of(self, kind: Kind) -> Text {
+fn Spelling.of(self, word: Str) -> Text {
   match self {
-    :plain => kind.name
-    :capitals => kind.name.upper_ascii()
-    :padded => " {kind.name}\t"
-    :oddly_padded => "\u{a0}{kind.name}\u{3000}"
+    :plain => word
+    :capitals => word.upper_ascii()
+    :padded => " {word}\t"
+    :oddly_padded => "\u{a0}{word}\u{3000}"
   }
 }
 
@@ -48,7 +48,7 @@ test "stray quotes in the notes never make a record vanish" (
 ) {
   var text = line_of(columns, position, heading.written, end)
   for at, row in rows {
-    cells: List<Text> = [row.spelling.of(row.kind), "person", "Ann", "role{at}", "", ""]
+    cells: List<Text> = [row.spelling.of(row.kind.name), "person", "Ann", "role{at}", "", ""]
     text.add(line_of(cells, position, row.note.written, end))
   }
 
@@ -145,15 +145,17 @@ table Words | written: Str {
   before    | "grant approved"
   after     | "do not deny"
   longer    | "members"
+  in_person | "in person"
   quoted    | "\"\"deny\"\""
   other_cut | "member;deny"
 }
 
-type Piece = kind(Kind, Spelling) | other(Words)
+type Keyword = member | grant | deny | person | group
+type Piece = keyword(Keyword, Spelling) | other(Words)
 
 fn Piece.written(self) -> Text {
   match self {
-    :kind(kind, spelling) => spelling.of(kind)
+    :keyword(word, spelling) => spelling.of(word.name)
     :other(words) => words.written
   }
 }
@@ -169,7 +171,7 @@ fn stray_quote_in(text: Str) -> Int? {
   none
 }
 
-test "a note is refused exactly if it has a line break, and a piece that's just a kind" (
+test "a note is refused exactly if it has a line break, and a piece that's just a keyword" (
   first: Piece,
   rest: List<(Cut, Piece)>,
   position: Position,
@@ -177,7 +179,7 @@ test "a note is refused exactly if it has a line break, and a piece that's just 
 ) {
   note = "\"{first.written()}{rest.map(((cut, piece)) => cut.written + piece.written()).join("")}\""
   is_refused = rest.any(((cut, _)) => cut != :comma)
-    and (first is :kind(_, _) or rest.any(((_, piece)) => piece is :kind(_, _)))
+    and (first is :keyword(_, _) or rest.any(((_, piece)) => piece is :keyword(_, _)))
 
   denial: List<Text> = ["deny", "person", "Ann", "pay", "", ""]
   in_header = "\n" + line_of(columns, position, note, end) + line_of(denial, position, "", end)
@@ -197,7 +199,7 @@ test "a stray quote is blamed in any column, and before the row's other mistakes
 
 test "real notes beside each other are read as they are, even if they look like ditto marks" {
   long = each("\"one\ntwo\"", "\"\n\"", "\",,,,,,,,\n,,,,,,,,\"")
-  short = each("member", "\"review, deny\"", "\",deny,\"")
+  short = each("member", "person", "\"review, deny\"", "\",deny,\"", "\",group,\"")
   notes = each("{long},{short}", "{short},{long}")
   (header, denial) = (columns.join(","), "deny,person,Ann,pay,,")
   expect stray_quote_in("{header},{notes}\n{denial},,\n") is none

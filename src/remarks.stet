@@ -6,7 +6,7 @@ import ./layout {
   are_headings_of, are_kept, could_be_damaged_record, lacks_only_remarks, quotes_in, says,
   starts_with_record, text_from,
 }
-import ./quotes { is_kind }
+import ./quotes { is_kind, is_subject_type }
 import ./records { Record }
 
 const byte_order_mark = "\u{feff}"
@@ -142,7 +142,5 @@ fn first_row(text: Str) -> List<Text> {
 fn cells_ignoring_quotes(line: Str) -> List<Text> {
   line.split(',').map(cell => cell.replace("\"", ""))
 }
-
-fn is_subject_type(cell: Str) -> Bool { word_in(cell) is "person" | "group" }
 
 fn word_in(cell: Str) -> Text { unicode.trim(cell).lower_ascii() }
