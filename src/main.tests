@@ -92,6 +92,48 @@ test "a denial that's missed because of a hidden character is warned of" with sc
   })
 }
 
+// The leaver is meant to be the person who has the grant.
+fn run_with_leaver(granted: Str, leaver: Str, options: Str) -> CommandResult {
+  write_file(
+    "in",
+    header + """
+      grant,person,{granted},pay,,
+      deny,group,Leavers,pay,,
+      member,person,{leaver},Leavers,2024-06-01,
+      """,
+  )
+  run_command("{options}in")
+}
+
+test "a denial that's missed because of a Turkish name's capitals is warned of" with scenarios {
+  with_tool(() => {
+    expect run_with_leaver("Yılmaz", "YILMAZ", "--person Yılmaz ") == CommandResult {
+      stdout: """
+        "Yılmaz" held "pay" at all times
+          granted at all times by
+            in:2: person "Yılmaz" is granted "pay" at all times
+
+        """,
+      stderr: "roles: in:4: warning: person \"YILMAZ\" is not the same as \"Yılmaz\"\n",
+    }
+  })
+}
+
+test "a denial that's missed because of an apostrophe's style is warned of" with scenarios {
+  with_tool(() => {
+    expect run_with_leaver("O'Brien", "O\u{2bc}Brien", "") == CommandResult {
+      stdout: """
+        "O'Brien" held "pay" at all times
+          granted at all times by
+            in:2: person "O'Brien" is granted "pay" at all times
+        "O\u{2bc}Brien" was never granted a role
+
+        """,
+      stderr: "roles: in:4: warning: person \"O<U+02BC>Brien\" is not the same as \"O'Brien\"\n",
+    }
+  })
+}
+
 test "a file is required, and the help gives the layout" with scenarios {
   with_tool(() => {
     expect run_command("").exit_code == 2
