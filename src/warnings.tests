@@ -60,10 +60,18 @@ fn chars_with(property: Str) -> List<Char> {
   chars
 }
 
-const plain_name = "d'arcy \"jo\" lee-roy"
+const plain_name = "d'arcy \"jim\" lee-roy"
 const invisibles = chars_with("Default_Ignorable_Code_Point")
 const spaces = chars_with("Space_Separator")
 const dashes = chars_with("Dash_Punctuation")
+
+// The characters on each line count as one. The plainest comes first.
+const alike: List<List<Char>> = [
+  "iIıİ".char_list(),
+  "'‘’‚‛‹›ʼ´`＇".char_list(),
+  "\"“”„\u{201f}«»\u{ff02}".char_list(),
+  dashes + ['\u{2212}'],
+]
 
 // The ways in which a name changes, without seeming to, as it's typed, autocorrected or pasted.
 type Disguise =
@@ -73,6 +81,7 @@ type Disguise =
   | other_dash(which: u8)
   | curly_apostrophe
   | curly_quotes
+  | other_of_line(line: u8, which: u8)
   | capitals
 
 fn Disguise.apply(self, name: Str) -> Text {
@@ -89,6 +98,10 @@ fn Disguise.apply(self, name: Str) -> Text {
     :other_dash(which) => name.replace("-", "{dashes[Int(which) % dashes.size]}")
     :curly_apostrophe => name.replace("'", "\u{2019}")
     :curly_quotes => name.replace(" \"", " \u{201c}").replace("\" ", "\u{201d} ")
+    :other_of_line(line, which) => {
+      chars = alike[Int(line) % alike.size]
+      name.replace("{chars[0]}", "{chars[Int(which) % chars.size]}")
+    }
     :capitals => name.upper_ascii()
   }
 }
@@ -188,4 +201,52 @@ test "a misspelled group, or a person typed as one, never cuts off a denial in s
   ]
   expect warnings_for(chain + rules + others.map(draft => draft.row()))
     .any(one => one.starts_with("test:{at + 1}: warning: "))
+}
+
+fn warnings_about(names: [Text]) -> List<Text> {
+  warnings_for(names.map(name => row_that_names(:role, name)))
+}
+
+test "a name is warned of beside its capitals or small letters, in any alphabet" {
+  for letter in chars_with("Cased") {
+    name = unicode.nfc("1{letter}")
+    for other in [unicode.upper(name), unicode.lower(name)] {
+      expect warnings_about([name, other]).size == if name == other { 0 } else { 1 }
+    }
+  }
+}
+
+test "two characters are warned of exactly if they're listed as alike" {
+  (line, other_line) = (each(0..alike.size), each(0..alike.size))
+  for one in alike[line] {
+    for other in alike[other_line] {
+      is_warned = line == other_line and one != other
+      expect warnings_about(["a{one}b", "a{other}b"]).size == Int(is_warned)
+    }
+  }
+}
+
+test "odd quotes and dashes are shown by their codes, and letters as they're written" {
+  line = each(0..alike.size)
+  plain = "a{alike[line][0]}"
+  for char in alike[line][1..] {
+    shown = if line == 0 { "{char}" } else { "<U+{Int(char).hex(4).upper_ascii()}>" }
+    expect warnings_about([plain, "a{char}"])
+      == ["test:2: warning: role \"a{shown}\" is not the same as {quoted(plain)}"]
+  }
+}
+
+test "the letters i stay alike under an accent, but the accent still counts" {
+  accent = each("\u{301}", "\u{307}", "\u{323}", "\u{331}")
+  names = alike[0].map(letter => unicode.nfc("{letter}{accent}"))
+  expect warnings_about(names).size == names.size - 1
+  expect warnings_about(["z", "\u{17c}", "i", "\u{ed}", "iz", "i\u{17c}"]).is_empty()
+}
+
+test "a name is set beside the first that differs only in the commoner ways, if there is one" {
+  (far, near, name) = each(("Yılmaz", "YILMAZ", "Yilmaz"), ("İpek", "IPEK", "ipek"))
+  expect warnings_about([far, near, name]) == [
+    "test:2: warning: role \"{near}\" is not the same as \"{far}\"",
+    "test:3: warning: role \"{name}\" is not the same as \"{near}\"",
+  ]
 }
