@@ -61,6 +61,9 @@ None.
 - In the search for stray quotes, a line break is an LF or a CR, and spaces are any that Unicode has.
 - Only the first mistake in the files is reported. In one row, a swallowed record comes before a
   wrong number of cells, a missing column or a bad value.
+- A warning about a look-alike names the first spelling that differs only by case, invisible
+  characters, spaces, dashes or `‘ ’ “ ”`. If there's none, it names the first that looks alike at all.
+- For that warning, a dash is any of Unicode's dash punctuation, and a dot above an `i` is ignored.
 - Warnings about memberships come in the order of the records, and a record's subject comes before
   its target.
 - One shortest chain is shown for each rule and instant. A second route to the same rule isn't.

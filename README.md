@@ -65,14 +65,21 @@ every rule that applied, with a shortest chain of memberships that leads to it. 
 
 Warnings on standard error point out likely slips, and never change the report. They come in this
 order:
-- Names that look alike, which differ only by case, by invisible characters, or by the style of
-  their spaces, dashes or quotes. They still count as different names.
+- Names that look alike, which differ only by case, by invisible characters, by the style of their
+  spaces, or by the characters on one of these lines. They still count as different names.
+
+      i I ı İ
+      ' ‘ ’ ‚ ‛ ‹ › ʼ ´ ` ＇
+      " “ ” „ ‟ « » ＂
+      any dash, and − (U+2212)
+
 - Denials of someone or something that no other record puts to use.
 - Memberships that have no effect, since a group has members but no rules and is in no group, or is
   in a group but has no members. This looks at all the files together, and ignores times. A group is
   warned of once, at the first membership that names it.
 
-A warning shows a character that's hard to see by its code, as in `"Ann<U+00A0>Lee"`.
+A warning shows a character that's hard to see by its code, as in `"Ann<U+00A0>Lee"`. That includes
+all of those quotes and dashes but `'`, `"` and `-`. Letters are shown as written.
 
 The exit code is 0 for a whole report, even with warnings, 1 for a mistake in a file's header or
 records, 2 for a wrong command line, an option's name that no record has or a file that can't be read
@@ -119,8 +126,9 @@ With any option, a person with nothing to show is left out. If that's everyone, 
 
 - A file that was cut off can go unnoticed, since it needn't end with a line break. Rows may be
   missing, and a row that's cut just after its last comma reads as a record with no end.
-- A misspelled person, such as `Ann` with a Cyrillic `А`, can miss a denial with no warning. So can
-  a membership that names the wrong group, if that group is in use too.
+- Only the listed look-alikes are warned of. A misspelled person, such as `Ann` with a Cyrillic `А`,
+  can miss a denial with no warning. So can a membership that names the wrong group, if that group
+  is in use too.
 - An honest note of several lines is refused if a piece of it is just `member`, `grant`, `deny`,
   `person` or `group`. Reword the note, or put it on one line.
 - Stray quotes in different columns can still lose a record, if they have text beside them, as in
@@ -202,9 +210,10 @@ chains in order. With bad rows mixed in, the first has to be reported and nothin
 answers to generated questions are compared with the full report, cut and overlapped in a slow,
 plain way.
 
-The warning about names that look alike is tested on generated names, and those about memberships
-against a plain model. The warnings about denials, the quoting of names and the exit codes 2 and 3
-are tested on fixed cases.
+The warning about names that look alike is tested on generated names, on every letter that has a
+case and on every pair of listed characters. Those about memberships are tested against a plain
+model. The warnings about denials, the quoting of names and the exit codes 2 and 3 are tested on
+fixed cases.
 [test/large.sh](test/large.sh) runs inputs of 100,000 to 250,000 records, and questions about two
 of them, each in about a second or less.
 
