@@ -58,6 +58,17 @@ run 'for (i = 0; i < 50000; i++) {
      }'
 expect_lines 50000 '^"Ann" held'
 
+echo "100,000 shifts in a group that has 100,000 grants, and 1,000 open denials of other roles"
+(
+  ulimit -t 20
+  run 'for (i = 0; i < 100000; i++) {
+         print "member,person,Ann,g," at(i * 10) "," at(i * 10 + 6)
+         print "grant,group,g,pay," at(i * 10 + 3) "," at(i * 10 + 9)
+         if (i % 100 == 0) print "deny,group,g,x" i "," at(i * 10) ","
+       }'
+)
+expect_lines 100000 '^"Ann" held'
+
 echo "100,000 people in 1,000 teams"
 run 'for (i = 0; i < 100000; i++) print "member,person,p" i ",team" i % 1000 ",2020-01-01,"
      for (i = 0; i < 1000; i++) print "member,group,team" i ",staff,,\ngrant,group,team" i ",role" i ",,"
