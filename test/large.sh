@@ -12,9 +12,11 @@ run() {
   ask
 }
 
-# Runs the program on in.csv with these options.
+# Runs the program on in.csv with these options. No run needs more than a few seconds of processor
+# time, so one that takes 20 is stopped.
 ask() {
-  "$PROGRAM" "$@" in.csv > out 2> warnings || { cat warnings; exit 1; }
+  (ulimit -t 20; exec "$PROGRAM" "$@" in.csv) > out 2> warnings ||
+    { echo "exit code $?"; tail warnings; exit 1; }
 }
 
 # Counts the lines that match in out, or in the file that's named third.
@@ -58,16 +60,21 @@ run 'for (i = 0; i < 50000; i++) {
      }'
 expect_lines 50000 '^"Ann" held'
 
-echo "100,000 shifts in a group that has 100,000 grants, and 1,000 open denials of other roles"
-(
-  ulimit -t 20
-  run 'for (i = 0; i < 100000; i++) {
-         print "member,person,Ann,g," at(i * 10) "," at(i * 10 + 6)
-         print "grant,group,g,pay," at(i * 10 + 3) "," at(i * 10 + 9)
-         if (i % 100 == 0) print "deny,group,g,x" i "," at(i * 10) ","
-       }'
-)
-expect_lines 100000 '^"Ann" held'
+# How long the denials last changes nothing in the report, and mustn't change much in its time.
+for kind in grant deny member; do
+  echo "100,000 shifts in a group with 100,000 short $kind records, and 1,000 denials of other roles"
+  for until in 'at(i * 10 + 1)' 'at(i * 10 + 500000)' '""'; do
+    run 'kind = "'$kind'"
+         if (kind != "grant") print "grant,group," (kind == "deny" ? "g" : "pay") ",pay,,"
+         for (i = 0; i < 100000; i++) {
+           print "member,person,Ann,g," at(i * 10) "," at(i * 10 + 6)
+           print kind ",group,g,pay," at(i * 10 + 3) "," at(i * 10 + 9)
+           if (i % 100 == 0) print "deny,group,g,x" i "," at(i * 10) "," '"$until"'
+         }'
+    expect_lines 100000 '^"Ann" held "pay"'
+    if [ -f "$kind.out" ]; then cmp out "$kind.out"; else mv out "$kind.out"; fi
+  done
+done
 
 echo "100,000 people in 1,000 teams"
 run 'for (i = 0; i < 100000; i++) print "member,person,p" i ",team" i % 1000 ",2020-01-01,"
