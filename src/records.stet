@@ -20,9 +20,11 @@ pub spec fn Record.matches(self, kind: Kind, subject: Subject, span: Span) -> Bo
 // A record's position in `Directory.records`.
 pub type RecordId = Size
 
-// Some of one subject's records, and a span that contains all of theirs. A search can pass over a
-// whole batch at once, which matters when a group has thousands of short records.
-data Batch { ids: List<RecordId>, extent: Span }
+// Some of one subject's records of one kind, and a span that contains all of theirs. A search can
+// pass over a whole batch at once, which matters when a group has thousands of short records. One
+// long record stretches that span, so the ids are in order of end, and a search can also pass over
+// those that have ended.
+data Batch { kind: Kind, ids: List<RecordId>, extent: Span }
 
 const batch_size = 128
 
@@ -39,12 +41,20 @@ spec fn is_index_of(by_subject: Map<Subject, List<Batch>>, records: [Record], co
   (every id in 0..min(count, records.size) {
     by_subject.get(records[id].subject) is some(batches)
       and is_listed(batches, id, records[id].span)
-  })
-    and every subject, batches in by_subject {
-      every batch in batches {
-        every id in batch.ids { id < records.size and records[id].subject == subject }
+  }) and every subject, batches in by_subject { are_batches_of(batches, records, subject) }
+}
+
+spec fn are_batches_of(batches: [Batch], records: [Record], subject: Subject) -> Bool {
+  every batch in batches {
+    (every id in batch.ids {
+      id < records.size and records[id].subject == subject and records[id].kind == batch.kind
+    })
+      and every i in 0..batch.ids.size {
+        every j in i + 1..batch.ids.size {
+          records[batch.ids[i]].span.end <= records[batch.ids[j]].span.end
+        }
       }
-    }
+  }
 }
 
 spec fn is_listed(batches: [Batch], id: Int, span: Span) -> Bool {
@@ -62,27 +72,33 @@ pub fn Directory.new(take records: List<Record>) -> Directory {
     invariant is_index_of(by_subject, records, id)
     invariant every subject, _ in by_subject { has_record(records, subject) }
 
-    add_to_batches(edit by_subject.get_or_insert(record.subject, []), id, record.span)
+    add_to_batches(edit by_subject.get_or_insert(record.subject, []), records, id)
   }
 
   Directory { records, by_subject }
 }
 
-fn add_to_batches(edit batches: List<Batch>, id: RecordId, span: Span) {
-  claim is_listed(batches, id, span)
+fn add_to_batches(edit batches: List<Batch>, records: [Record], id: RecordId) {
+  require id < records.size
+  proved require are_batches_of(batches, records, records[id].subject)
+  claim are_batches_of(batches, records, records[id].subject)
+  claim is_listed(batches, id, records[id].span)
   claim every other: RecordId, its_span: Span {
     if is_listed(old batches, other, its_span) { is_listed(batches, other, its_span) }
   }
 
-  if edit batches.last() is some(last) and last.ids.size < batch_size {
-    last.ids.push(id)
+  (kind, span) = (records[id].kind, records[id].span)
+  if edit batches.last_where(batch => batch.kind == kind) is some(last)
+      and last.ids.size < batch_size {
+    last.ids.insert(last.ids.partition_point(other => records[other].span.end <= span.end), id)
     last.extent = last.extent.hull(span)
   } else {
-    batches.push(Batch { ids: [id], extent: span })
+    batches.push(Batch { kind, ids: [id], extent: span })
   }
 }
 
-// Returns the records of this kind and subject that are in force at some time in the span.
+// Returns the records of this kind and subject that are in force at some time in the span, in
+// order of start. That decides which of two equally short chains is shown.
 pub fn Directory.find(self, kind: Kind, subject: Subject, span: Span) -> List<RecordId> {
   claim every id in result {
     id < @records.size and @records[id].matches(kind, subject, span)
@@ -91,6 +107,8 @@ pub fn Directory.find(self, kind: Kind, subject: Subject, span: Span) -> List<Re
   claim every id, record in @records {
     if record.matches(kind, subject, span) { result.has(id) }
   }
+
+  claim result.is_sorted()
 
   var found = List<RecordId>()
   batches = @by_subject.get(subject) else return found
@@ -101,18 +119,21 @@ pub fn Directory.find(self, kind: Kind, subject: Subject, span: Span) -> List<Re
       }
     }
 
-    if not batch.extent.overlaps(span) { continue }
+    if batch.kind != kind or not batch.extent.overlaps(span) { continue }
+    last_ended = batch.ids.find_last_where(id => @records[id].span.end <= span.start) else -1
+    ids = batch.ids[last_ended + 1..]
     spec earlier = found
-    for done, id in batch.ids {
+    for done, id in ids {
       invariant every one in earlier { found.has(one) }
-      invariant every one in batch.ids[..done] {
+      invariant every one in ids[..done] {
         if @records[one].matches(kind, subject, span) { found.has(one) }
       }
 
-      if @records[id].kind == kind and @records[id].span.overlaps(span) { found.push(id) }
+      if @records[id].span.overlaps(span) { found.push(id) }
     }
   }
 
+  found.sort()
   found
 }
 

@@ -18,6 +18,26 @@ test "a search of several batches finds each record that overlaps, and no other"
   }
 }
 
+type Start = Int where 0 <= it < 16
+type Length = Int where 1 <= it <= 16
+
+test "records are found in order of start, whatever their kinds and ends" (
+  drawn: List<(Kind, Start, Length)>,
+  from: Start,
+  width: Length,
+) {
+  rows = drawn.map(((kind, start, length)) => row(kind, :group("a"), "pay", start, start + length))
+
+  // With the copies, there are several batches of a kind.
+  directory = directory_of(List.filled(each(1, batch_size / 3), rows).flatten())
+  for kind in Kind.all {
+    found = directory.find(kind, :group("a"), Span { start: from, end: from + width })
+    expect found.map(id => directory.records[id]) == directory.records.filter(record => {
+      record.kind == kind and from < record.span.end and record.span.start < from + width
+    })
+  }
+}
+
 test "each person is listed once and in order, and no group or role is" {
   expect directory_of([
     row(:deny, :person("bo"), "pay", 0, 9),
