@@ -1,7 +1,13 @@
 # Notes
 
 ## Open questions about the spec
-None.
+- May remarks with three commas or fewer be refused, if their quotes join them into something like a
+  record? `#ops,deny,group,"see` and then `#2",pay,,` is a valid denial under some headers, and rule
+  14 says that it's never skipped. So such lines are a row under any header, and above it too.
+- The ticket wants the same report from a file that's accepted before and after it. That can fail if
+  the header starts with `#` and a second header stands below it, say as a line of a quoted note.
+  The second used to be read, and the records above it were skipped. By rule 14, the first is read
+  now.
 
 ## Rules that must always hold
 1. Nobody is shown holding a role at an instant when a denial reaches them, directly or through
@@ -40,8 +46,8 @@ None.
 - Empty lines are skipped. So are rows with only blank cells, though below the header they need as
   many cells as it has. So there, a line of only spaces or a short blank row is refused.
 - A file needn't end with a line break.
-- A line that starts with `#` is a row, however few commas it has, if CSV reads a row of six cells or
-  more from there, with a kind in one and `person` or `group` in another.
+- A line that starts with `#` is a row, however few commas it has, if CSV reads a row of six cells
+  or more from there, with a kind in one and `person` or `group` in another.
 - So is one that looks like a record, and is below a header whose first column could start with `#`:
   `subject`, `target` or one that's ignored.
 - A line looks like a record if it has two of these three: a kind under `kind`, `person` or `group`
@@ -62,7 +68,8 @@ None.
 - Only the first mistake in the files is reported. In one row, a swallowed record comes before a
   wrong number of cells, a missing column or a bad value.
 - A warning about a look-alike names the first spelling that differs only by case, invisible
-  characters, spaces, dashes or `‘ ’ “ ”`. If there's none, it names the first that looks alike at all.
+  characters, spaces, dashes or `‘ ’ “ ”`. If there's none, it names the first that looks alike at
+  all.
 - For that warning, a dash is any of Unicode's dash punctuation, and a dot above an `i` is ignored.
 - Warnings about memberships come in the order of the records, and a record's subject comes before
   its target.

@@ -27,8 +27,8 @@ means midnight UTC.
 A quoted note may run over several lines. But a stray `"` in the notes of two rows, such as a ditto
 mark, also makes one cell of all that's between them. So any cell with a line break, even in the
 header, is cut at its commas and line breaks. If a piece is just `member`, `grant`, `deny`, `person`
-or `group`, in any case and with any spaces around it, the file is refused at the line where that row
-begins. So is a file whose ditto marks lose a record by being in different columns.
+or `group`, in any case and with any spaces around it, the file is refused at the line where that
+row begins. So is a file whose ditto marks lose a record by being in different columns.
 
 ## Remarks
 
@@ -46,8 +46,8 @@ row, wherever it stands, and is read or refused as if `#` were a letter. So `#,k
 `#deny,person,Ann,pay,,` is refused, by a message that adds this limit. The exception is a line with
 only commas from its first comma on, as a spreadsheet saves `# Rules,,,,,`.
 
-A line with fewer commas is a row too if it begins a record of several lines, or looks like a record
-that's cut short. [NOTES.md](NOTES.md) has the exact test.
+A line with fewer commas is a row too if it seems to begin a record of several lines, or looks like
+a record that's cut short. [NOTES.md](NOTES.md) has the exact test.
 
 ## The report
 
@@ -129,17 +129,22 @@ With any option, a person with nothing to show is left out. If that's everyone, 
 - Only the listed look-alikes are warned of. A misspelled person, such as `Ann` with a Cyrillic `А`,
   can miss a denial with no warning. So can a membership that names the wrong group, if that group
   is in use too.
+- A group that's entered as a person, as in `member,person,Temps,Barred,,`, passes nothing on to its
+  members, not even a denial. There may be no warning.
 - An honest note of several lines is refused if a piece of it is just `member`, `grant`, `deny`,
   `person` or `group`. Reword the note, or put it on one line.
 - Stray quotes in different columns can still lose a record, if they have text beside them, as in
   `"as above`, or if the rows that they join have the wrong number of cells.
-- A remark with four or more commas is usually refused, or counts if it's a valid record. If it names
-  the six columns above the header, it becomes the header, and the real one is refused. And where
-  records can start with `#`, a remark that's very like one, such as `# by, member, group`, is refused.
+- A remark with four or more commas is usually refused, or counts if it's a valid record. If it
+  names the six columns above the header, it becomes the header, and the real one is refused. And
+  where records can start with `#`, a remark that's very like one, such as `# by, member, group`, is
+  refused.
 - A badly broken record can still pass for a remark or a note, or be reported at a later line.
 - Time and memory grow with the groups that each membership leads to, even those with no rules:
   10,000 shifts that each lead to 2,000 groups take about 10 seconds and 2 GB, and 100,000 people
   who each reach 2,000 groups take about 20 seconds.
+- A large group with thousands of rules is slow, even for a narrow question. With 100,000 people in
+  a group that has 1,000 other roles, `--role pay` takes about 35 seconds.
 - A question takes about as long as the full report, or less, unless it has thousands of conflicts
   about very long histories. For one person with 100,000 grants of a role, 2,000 conflicts with that
   role take about a second, which is over twice as long as the full report.
@@ -150,7 +155,8 @@ With any option, a person with nothing to show is left out. If that's everyone, 
 - Taking out the remarks only empties lines that start with `#` outside quotes. Every other line
   keeps its text and its place in the file.
 - A line that begins a valid record is never taken out, whatever the header, wherever it stands and
-  however many lines the record takes. Nor is a line with four or more commas and text after one.
+  however many lines the record takes. Nor is a line that has four or more commas, and text after
+  one of them.
 - In a file that's accepted, each row below the header gives one record, with that row's kind, names
   and times, unless it's blank or was taken out as a remark.
 - The check of a header passes exactly when it has each of the six columns once. The check of a
@@ -166,8 +172,8 @@ With any option, a person with nothing to show is left out. If that's everyone, 
 - That free text is taken out as a remark, and which other lines with few commas are rows.
 - That line numbers are right, and that remarks change nothing else in the answer. Generated files
   and questions are run with and without remarks.
-- That stray quotes lose no record, even one whose kind or subject type is mistyped. This is tried on
-  generated notes, and on every way to put ditto marks in up to four columns of a small file.
+- That stray quotes lose no record, even one whose kind or subject type is mistyped. This is tried
+  on generated notes, and on every way to put ditto marks in up to four columns of a small file.
 - What a date means, and which other times are accepted or refused.
 - That a row with the wrong number of cells is refused, and that a good file is accepted as a whole.
 
@@ -215,7 +221,7 @@ case and on every pair of listed characters. Those about memberships are tested 
 model. The warnings about denials, the quoting of names and the exit codes 2 and 3 are tested on
 fixed cases.
 [test/large.sh](test/large.sh) runs inputs of 100,000 to 250,000 records, and questions about two
-of them, each in about a second or less.
+of them, each in about two seconds or less. It fails if a run takes 20.
 
 The proofs rely on what Stet's CSV, Unicode, time and file libraries claim. Indexes and arithmetic
 that aren't proved safe are checked at run time, and everything is kept in memory.
