@@ -1,7 +1,7 @@
 // Generated questions, and a slow way to answer them by hand from a full report that was read back.
 import ./audit { Chain, Interval, When }
-import ./exports { day }
 import ./helpers { Row }
+import ./model { day }
 import ./spans { open_end, open_start }
 
 type Start = Int where 0 <= it < 8

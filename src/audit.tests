@@ -1,7 +1,6 @@
 // Reads a printed report back as an auditor would, looking up each file and line that it cites.
-import ./exports { day }
 import ./helpers { Row }
-import ./model { first_instant, last_instant, steps_to }
+import ./model { day, first_instant, last_instant, steps_to }
 import ./records { Kind, Subject }
 import ./spans { open_end, open_start }
 

@@ -1,6 +1,6 @@
 // Generated records, spread over three files that are each written in their own untidy way. The
 // writer notes where it put each row, so tests can check the places that the program cites.
-import ./model { Draft }
+import ./model { Draft, day }
 import ./spans { open_end, open_start }
 
 type FileNumber = Int where 0 <= it < 3
@@ -43,9 +43,6 @@ pub data File { name: Text, text: Text }
 pub data Export { files: List<File>, places: List<Text> }
 
 const columns: List<Text> = ["kind", "subject_type", "Subject", " target ", "from", "UNTIL", "note"]
-
-// Here an instant of the model stands for a day, in the middle of a month.
-pub fn day(instant: Int) -> Text { "2024-01-{instant + 11}" }
 
 fn Entry.time(self, instant: Int) -> Text {
   if instant == open_start or instant == open_end { return "" }

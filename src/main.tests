@@ -2,9 +2,9 @@
 import server/scenarios { CommandResult, run_command, write_file }
 import ./answers { Asked, conflicts_in }
 import ./audit { expect_true_chains, read_report }
-import ./exports { Entry, Export, Style, day, export }
+import ./exports { Entry, Export, Style, export }
 import ./helpers { Row }
-import ./model { Draft, first_instant, is_reached, last_instant, membership_warnings }
+import ./model { Draft, day, membership_warnings, report_headings }
 import ./spans { open_end, open_start }
 
 const members: [u8] = embed "../example/members.csv"
@@ -170,42 +170,11 @@ fn csv_line(row: Row) -> Text {
   "{row.kind.name},{subject},{row.target},{from},{until}\n"
 }
 
-fn model_verb(rows: [Row], person: Str, role: Str, instant: Int) -> Text? {
-  if not is_reached(rows, person, :grant, role, instant) { return none }
-  if is_reached(rows, person, :deny, role, instant) { "was denied" } else { "held" }
-}
-
-fn model_headings(rows: [Row], person: Str) -> List<Text> {
-  var lines = List<Text>()
-  for role in ["a", "b"] {
-    var start = first_instant
-    for last in first_instant..=last_instant {
-      verb = model_verb(rows, person, role, last)
-      if last < last_instant and verb == model_verb(rows, person, role, last + 1) { continue }
-      when = match (start == first_instant, last == last_instant) {
-        (true, true) => "at all times"
-        (true, false) => "until {day(last + 1)}"
-        (false, true) => "from {day(start)} onward"
-        (false, false) => "from {day(start)} until {day(last + 1)}"
-      }
-
-      if verb is some(words) { lines.push("\"{person}\" {words} \"{role}\" {when}") }
-      start = last + 1
-    }
-  }
-
-  if lines.is_empty() and rows.any(row => row.subject == :person(person)) {
-    lines.push("\"{person}\" was never granted a role")
-  }
-
-  lines
-}
-
 test "the printed intervals are the model's" (drafts: List<Draft>) with scenarios {
   rows = drafts.map(draft => draft.row())
   outcome = run_on_text(header + rows.map(csv_line).join(""))
   expect outcome.exit_code == 0
-  expect headings(outcome.stdout) == model_headings(rows, "a") + model_headings(rows, "b")
+  expect headings(outcome.stdout) == report_headings(rows)
 }
 
 fn run_on(written: Export, options: Str = "") -> CommandResult {
@@ -219,7 +188,7 @@ fn expect_model_report(entries: [Entry], styles: [Style; 3]) {
   with_tool(() => {
     outcome = run_on(written)
     expect outcome.exit_code == 0
-    expect headings(outcome.stdout) == model_headings(rows, "a") + model_headings(rows, "b")
+    expect headings(outcome.stdout) == report_headings(rows)
     expect_true_chains(outcome.stdout, rows, written.places)
   })
 }

@@ -28,6 +28,9 @@ pub data Draft {
 pub const first_instant = -1
 pub const last_instant = 14
 
+// Here an instant of the model stands for a day, in the middle of a month.
+pub fn day(instant: Int) -> Text { "2024-01-{instant + 11}" }
+
 fn rule_kind(is_denial: Bool) -> Kind {
   if is_denial { :deny } else { :grant }
 }
@@ -74,6 +77,42 @@ pub fn steps_to(rows: [Row], person: Str, instant: Int) -> Map<Subject, Int> {
   }
 
   steps
+}
+
+fn verb_at(rows: [Row], person: Str, role: Str, instant: Int) -> Text? {
+  if not is_reached(rows, person, :grant, role, instant) { return none }
+  if is_reached(rows, person, :deny, role, instant) { "was denied" } else { "held" }
+}
+
+fn headings_about(rows: [Row], person: Str) -> List<Text> {
+  var lines = List<Text>()
+  for role in ["a", "b"] {
+    var start = first_instant
+    for last in first_instant..=last_instant {
+      verb = verb_at(rows, person, role, last)
+      if last < last_instant and verb == verb_at(rows, person, role, last + 1) { continue }
+      when = match (start == first_instant, last == last_instant) {
+        (true, true) => "at all times"
+        (true, false) => "until {day(last + 1)}"
+        (false, true) => "from {day(start)} onward"
+        (false, false) => "from {day(start)} until {day(last + 1)}"
+      }
+
+      if verb is some(words) { lines.push("\"{person}\" {words} \"{role}\" {when}") }
+      start = last + 1
+    }
+  }
+
+  if lines.is_empty() and rows.any(row => row.subject == :person(person)) {
+    lines.push("\"{person}\" was never granted a role")
+  }
+
+  lines
+}
+
+// Returns the full report's unindented lines.
+pub fn report_headings(rows: [Row]) -> List<Text> {
+  headings_about(rows, "a") + headings_about(rows, "b")
 }
 
 // Returns the warnings about the membership at this position.
