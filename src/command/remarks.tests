@@ -158,6 +158,35 @@ test "a denial that starts with a ticket number still wins" with scenarios {
     """)
 }
 
+test "a denial of two lines that each start with # still wins" with scenarios {
+  text = """
+    subject,kind,subject_type,note,target,from,until
+    Ann,grant,person,,pay,,
+    Ann,member,person,,#ops,,
+    #ops,deny,group,"see
+    #2",pay,,
+
+    """
+  expect run_on_text(text) == answer("""
+    "Ann" was denied "pay" at all times
+      granted at all times by
+        a.csv:2: person "Ann" is granted "pay" at all times
+      denied at all times by
+        a.csv:3: person "Ann" is in group "#ops" at all times
+        a.csv:4: group "#ops" is denied "pay" at all times
+    """)
+}
+
+test "a # doesn't switch a denial off" with scenarios {
+  text = "{header}grant,person,Ann,pay,,\n#deny,person,Ann,pay,,\n"
+  expect run_on_text(text) == bad_line(3, bad_kind + hint)
+}
+
+test "a denial that starts with # and is cut short is refused" with scenarios {
+  text = "ticket,{header}#1,grant,person,Ann,pay,,\n#2,deny,person,Ann\n"
+  expect run_on_text(text) == bad_line(3, wrong_width)
+}
+
 test "a denial that starts with # and lacks a cell is refused" with scenarios {
   text = "ticket,note,{header}#1,,grant,person,Ann,pay,,\n#2,deny,person,Ann,pay,2024-06-01,\n"
   expect run_on_text(text) == bad_line(3, wrong_width + hint)

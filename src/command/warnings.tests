@@ -67,6 +67,24 @@ test "a denial that's missed because of an apostrophe's style is warned of" with
   }
 }
 
+test "a look-alike is set beside the closest spelling, and is still another person" with scenarios {
+  text =
+    header + "grant,person,Yılmaz,pay,,\ngrant,person,YILMAZ,pay,,\ngrant,person,Yilmaz,pay,,\n"
+  expect run_on_text(text, "--person Yilmaz a.csv") == CommandResult {
+    stdout: """
+      "Yilmaz" held "pay" at all times
+        granted at all times by
+          a.csv:4: person "Yilmaz" is granted "pay" at all times
+
+      """,
+    stderr: """
+      roles: a.csv:3: warning: person "YILMAZ" is not the same as "Yılmaz"
+      roles: a.csv:4: warning: person "Yilmaz" is not the same as "YILMAZ"
+
+      """,
+  }
+}
+
 // Ann is meant to be among the leavers too, but the last line gets that wrong.
 test "a denial that's missed because a group is misspelled, or is really a person, is warned of"
     with scenarios {
