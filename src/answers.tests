@@ -1,6 +1,6 @@
 // Generated questions, and a slow way to answer them by hand from a full report that was read back.
 import ./audit { Chain, Interval, When }
-import ./helpers { Row }
+import ./helpers { Fact }
 import ./model { day }
 import ./spans { open_end, open_start }
 
@@ -36,13 +36,15 @@ pub fn Asked.options(self) -> Text {
   options
 }
 
-pub fn Asked.unknown_name(self, rows: [Row]) -> Text? {
+pub fn Asked.unknown_name(self, facts: [Fact]) -> Text? {
   for person in names(@people) {
-    if not rows.any(row => row.subject == :person(person)) { return "person \"{person}\"" }
+    if not facts.any(fact => fact.subject == :person(person)) { return "person \"{person}\"" }
   }
 
   for role in names(@roles) {
-    if not rows.any(row => row.kind != :member and row.target == role) { return "role \"{role}\"" }
+    if not facts.any(fact => fact.kind != :member and fact.target == role) {
+      return "role \"{role}\""
+    }
   }
 
   none

@@ -1,12 +1,12 @@
 // Reads a printed report back as an auditor would, looking up each file and line that it cites.
-import ./helpers { Row }
+import ./helpers { Fact }
 import ./model { day, first_instant, last_instant, steps_to }
 import ./records { Kind, Subject }
 import ./spans { open_end, open_start }
 
 pub data When { start: Int, end: Int }
 
-// `links` has the positions of the rows that the chain cites.
+// `links` has the positions of the facts that the chain cites.
 pub data Chain { kind: Kind, when: When, links: List<Int> = [] }
 
 pub data Interval {
@@ -38,24 +38,24 @@ fn read_when(text: Str) -> When {
   }
 }
 
-// Returns the position of the row that a line cites, and expects the line to say what that row
+// Returns the position of the fact that a line cites, and expects the line to say what that fact
 // does.
-fn read_link(line: Str, rows: [Row], places: [Text]) -> Int {
+fn read_link(line: Str, facts: [Fact], places: [Text]) -> Int {
   (place, some(words)) = line.cut_text(": ") else panic("a link has no place")
   at = places.find_where(one => one == place) else panic("no record is at a place that's cited")
-  subject = match rows[at].subject {
+  subject = match facts[at].subject {
     :person(name) => "person \"{name}\""
     :group(name) => "group \"{name}\""
   }
 
-  verb = match rows[at].kind {
+  verb = match facts[at].kind {
     :member => "is in group"
     :grant => "is granted"
     :deny => "is denied"
   }
 
-  expect words.strip_prefix("{subject} {verb} \"{rows[at].target}\" ").map(read_when)
-    == When { start: rows[at].start, end: rows[at].end }
+  expect words.strip_prefix("{subject} {verb} \"{facts[at].target}\" ").map(read_when)
+    == When { start: facts[at].start, end: facts[at].end }
   at
 }
 
@@ -69,13 +69,13 @@ fn read_chain(line: Str) -> Chain {
   Chain { kind: :deny, when: read_when(when) }
 }
 
-pub fn read_report(printed: Str, rows: [Row], places: [Text]) -> List<Interval> {
+pub fn read_report(printed: Str, facts: [Fact], places: [Text]) -> List<Interval> {
   var intervals = List<Interval>()
   for line in printed.lines() {
     if line.strip_prefix("  ") is some(indented) {
       edit chains = intervals[intervals.size - 1].chains
       if indented.strip_prefix("  ") is some(link) {
-        chains[chains.size - 1].links.push(read_link(link, rows, places))
+        chains[chains.size - 1].links.push(read_link(link, facts, places))
       } else {
         chains.push(read_chain(indented))
       }
@@ -99,12 +99,12 @@ pub fn read_report(printed: Str, rows: [Row], places: [Text]) -> List<Interval> 
   intervals
 }
 
-fn expect_real(chain: Chain, interval: Interval, rows: [Row]) {
+fn expect_real(chain: Chain, interval: Interval, facts: [Fact]) {
   expect interval.when.start <= chain.when.start < chain.when.end <= interval.when.end
   expect not chain.links.is_empty()
   var subject: Subject = :person(interval.person)
   for step, at in chain.links {
-    link = rows[at]
+    link = facts[at]
     expect link.subject == subject
     expect link.start <= chain.when.start and chain.when.end <= link.end
     if step < chain.links.size - 1 {
@@ -117,14 +117,14 @@ fn expect_real(chain: Chain, interval: Interval, rows: [Row]) {
 }
 
 // Expects each rule that reaches the person at this instant to be shown once, by a shortest chain.
-fn expect_explained(interval: Interval, rows: [Row], instant: Int) {
+fn expect_explained(interval: Interval, facts: [Fact], instant: Int) {
   shown = interval.chains.filter(chain => chain.when.has(instant))
   expect shown.any(chain => chain.kind == :grant)
   expect shown.any(chain => chain.kind == :deny) == interval.is_denied
 
-  steps = steps_to(rows, interval.person, instant)
+  steps = steps_to(facts, interval.person, instant)
   var rules_and_lengths = List<(Int, Int)>()
-  for at, rule in rows {
+  for at, rule in facts {
     if rule.kind == :member or rule.target != interval.role { continue }
     if rule.start <= instant < rule.end and steps.get(rule.subject) is some(memberships) {
       rules_and_lengths.push((at, memberships + 1))
@@ -135,13 +135,13 @@ fn expect_explained(interval: Interval, rows: [Row], instant: Int) {
     == rules_and_lengths
 }
 
-// `places` has the file and line at which each row was written.
-pub fn expect_true_chains(printed: Str, rows: [Row], places: [Text]) {
-  for interval in read_report(printed, rows, places) {
-    for chain in interval.chains { expect_real(chain, interval, rows) }
+// `places` has the file and line at which each fact was written.
+pub fn expect_true_chains(printed: Str, facts: [Fact], places: [Text]) {
+  for interval in read_report(printed, facts, places) {
+    for chain in interval.chains { expect_real(chain, interval, facts) }
     expect interval.chains.map(chain => (chain.kind == :deny, chain.when.start)).is_sorted()
     for instant in first_instant..=last_instant {
-      if interval.when.has(instant) { expect_explained(interval, rows, instant) }
+      if interval.when.has(instant) { expect_explained(interval, facts, instant) }
     }
   }
 }

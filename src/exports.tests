@@ -51,8 +51,8 @@ fn Entry.time(self, instant: Int) -> Text {
 
 // Returns the cells as they're written in CSV, in the order of `columns`.
 pub fn Entry.cells(self) -> List<Text> {
-  row = @draft.row()
-  (subject_type, subject) = match row.subject {
+  fact = @draft.fact()
+  (subject_type, subject) = match fact.subject {
     :person(name) => ("person", name)
     :group(name) => ("group", name)
   }
@@ -64,13 +64,13 @@ pub fn Entry.cells(self) -> List<Text> {
     else => ""
   }
 
-  (from, until) = (@time(row.start), @time(row.end))
+  (from, until) = (@time(fact.start), @time(fact.end))
   if @spelling != :padded_capitals {
-    return [row.kind.name, subject_type, subject, row.target, from, until, note]
+    return [fact.kind.name, subject_type, subject, fact.target, from, until, note]
   }
 
-  (kind, sort) = (row.kind.name.upper_ascii(), subject_type.upper_ascii())
-  [" {kind}", "{sort}\t", "\" {subject} \"", "{row.target}\u{a0}", " {from}", "{until} ", note]
+  (kind, sort) = (fact.kind.name.upper_ascii(), subject_type.upper_ascii())
+  [" {kind}", "{sort}\t", "\" {subject} \"", "{fact.target}\u{a0}", " {from}", "{until} ", note]
 }
 
 fn Style.line_end(self) -> Str {

@@ -2,7 +2,7 @@
 // other topic has a file in command/, which uses these helpers.
 import server/scenarios { CommandResult, run_command, write_file }
 import ./exports { Export }
-import ./helpers { Row }
+import ./helpers { Fact }
 import ./model { day }
 import ./spans { open_end, open_start }
 
@@ -64,15 +64,15 @@ pub fn headings(printed: Str) -> List<Text> {
   printed.lines().filter(line => not line.starts_with(" ")).map(line => "{line}")
 }
 
-pub fn csv_line(row: Row) -> Text {
-  subject = match row.subject {
+pub fn csv_line(fact: Fact) -> Text {
+  subject = match fact.subject {
     :person(name) => "person,{name}"
     :group(name) => "group,{name}"
   }
 
-  from = if row.start == open_start { "" } else { day(row.start) }
-  until = if row.end == open_end { "" } else { day(row.end) }
-  "{row.kind.name},{subject},{row.target},{from},{until}\n"
+  from = if fact.start == open_start { "" } else { day(fact.start) }
+  until = if fact.end == open_end { "" } else { day(fact.end) }
+  "{fact.kind.name},{subject},{fact.target},{from},{until}\n"
 }
 
 test "the example gives its report, with the files in either order" with scenarios {

@@ -1,8 +1,8 @@
-import ./helpers { Row, directory_of, row }
+import ./helpers { Fact, directory_of, fact }
 
 // Describes each of Ann's stays in a group, with the line numbers of its chain.
-fn stays_of_ann(rows: [Row]) -> List<Text> {
-  directory = directory_of(rows)
+fn stays_of_ann(facts: [Fact]) -> List<Text> {
+  directory = directory_of(facts)
   stays = find_stays(directory, "ann")
   var described = List<Text>()
   for at, stay in stays {
@@ -16,41 +16,43 @@ fn stays_of_ann(rows: [Row]) -> List<Text> {
 
 test "a chain counts only while all of its links are in force" {
   expect stays_of_ann([
-    row(:member, :person("ann"), "a", 1, 6),
-    row(:member, :group("a"), "b", 4, 9),
-    row(:member, :group("b"), "c", 6, 9),
+    fact(:member, :person("ann"), "a", 1, 6),
+    fact(:member, :group("a"), "b", 4, 9),
+    fact(:member, :group("b"), "c", 6, 9),
   ]) == ["a 1..6 by [1]", "b 4..6 by [1, 2]"]
 }
 
 test "a longer chain fills the time that a shorter one leaves" {
   expect stays_of_ann([
-    row(:member, :person("ann"), "a", 1, 9),
-    row(:member, :group("a"), "b", 1, 9),
-    row(:member, :person("ann"), "b", 4, 6),
+    fact(:member, :person("ann"), "a", 1, 9),
+    fact(:member, :group("a"), "b", 1, 9),
+    fact(:member, :person("ann"), "b", 4, 6),
   ]) == ["a 1..9 by [1]", "b 4..6 by [3]", "b 1..4 by [1, 2]", "b 6..9 by [1, 2]"]
 }
 
 test "a circle doesn't keep a membership going" {
   expect stays_of_ann([
-    row(:member, :person("ann"), "a", 3, 5),
-    row(:member, :group("a"), "a", 0, 9),
-    row(:member, :group("a"), "b", 0, 9),
-    row(:member, :group("b"), "a", 0, 9),
+    fact(:member, :person("ann"), "a", 3, 5),
+    fact(:member, :group("a"), "a", 0, 9),
+    fact(:member, :group("a"), "b", 0, 9),
+    fact(:member, :group("b"), "a", 0, 9),
   ]) == ["a 3..5 by [1]", "b 3..5 by [1, 3]"]
 }
 
 test "a group or a role with the same name is something else" {
   expect stays_of_ann([
-    row(:member, :group("ann"), "a", 0, 9),
-    row(:grant, :person("ann"), "a", 0, 9),
+    fact(:member, :group("ann"), "a", 0, 9),
+    fact(:grant, :person("ann"), "a", 0, 9),
   ]).is_empty()
 }
 
 test "groups that all contain each other are each entered once" {
-  var rows: List<Row> = [row(:member, :person("ann"), "0", 0, 9)]
+  var facts: List<Fact> = [fact(:member, :person("ann"), "0", 0, 9)]
   for inner in 0..40 {
-    for outer in 0..40 { rows.push(row(:member, :group("{inner}"), "{outer}", 0, 9)) }
+    for outer in 0..40 {
+      facts.push(fact(:member, :group("{inner}"), "{outer}", 0, 9))
+    }
   }
 
-  expect stays_of_ann(rows).size == 40
+  expect stays_of_ann(facts).size == 40
 }

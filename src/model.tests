@@ -1,6 +1,6 @@
 // A slow, plain reading of the spec, and small generated worlds to compare the program with it in.
 // It looks at one instant at a time, and uses none of the program's logic.
-import ./helpers { Row, row }
+import ./helpers { Fact, fact }
 import ./records { Kind, Subject }
 import ./spans { open_end, open_start }
 
@@ -35,22 +35,22 @@ fn rule_kind(is_denial: Bool) -> Kind {
   if is_denial { :deny } else { :grant }
 }
 
-pub fn Draft.row(self) -> Row {
+pub fn Draft.fact(self) -> Fact {
   start = if @has_start { @start } else { open_start }
   end = if @has_end { @start + @length } else { open_end }
   match @statement {
-    :person_joins(who, group) => row(:member, :person(who.name), group.name, start, end)
-    :group_joins(who, group) => row(:member, :group(who.name), group.name, start, end)
+    :person_joins(who, group) => fact(:member, :person(who.name), group.name, start, end)
+    :group_joins(who, group) => fact(:member, :group(who.name), group.name, start, end)
     :person_rule(who, role, denies) =>
-      row(rule_kind(denies), :person(who.name), role.name, start, end)
+      fact(rule_kind(denies), :person(who.name), role.name, start, end)
     :group_rule(who, role, denies) =>
-      row(rule_kind(denies), :group(who.name), role.name, start, end)
+      fact(rule_kind(denies), :group(who.name), role.name, start, end)
   }
 }
 
 // Returns whether a grant, or a denial, of the role reaches the person at this instant.
-pub fn is_reached(rows: [Row], person: Str, kind: Kind, role: Str, instant: Int) -> Bool {
-  in_force = rows.filter(one => one.start <= instant < one.end)
+pub fn is_reached(facts: [Fact], person: Str, kind: Kind, role: Str, instant: Int) -> Bool {
+  in_force = facts.filter(one => one.start <= instant < one.end)
   var subjects: List<Subject> = [:person(person)]
   for _ in in_force {
     for one in in_force {
@@ -64,8 +64,8 @@ pub fn is_reached(rows: [Row], person: Str, kind: Kind, role: Str, instant: Int)
 }
 
 // Returns the fewest memberships that lead from the person to each subject, at this instant.
-pub fn steps_to(rows: [Row], person: Str, instant: Int) -> Map<Subject, Int> {
-  links = rows.filter(one => one.kind == :member and one.start <= instant < one.end)
+pub fn steps_to(facts: [Fact], person: Str, instant: Int) -> Map<Subject, Int> {
+  links = facts.filter(one => one.kind == :member and one.start <= instant < one.end)
   var steps = Map<Subject, Int>()
   steps[:person(person)] = 0
   for _ in links {
@@ -79,18 +79,18 @@ pub fn steps_to(rows: [Row], person: Str, instant: Int) -> Map<Subject, Int> {
   steps
 }
 
-fn verb_at(rows: [Row], person: Str, role: Str, instant: Int) -> Text? {
-  if not is_reached(rows, person, :grant, role, instant) { return none }
-  if is_reached(rows, person, :deny, role, instant) { "was denied" } else { "held" }
+fn verb_at(facts: [Fact], person: Str, role: Str, instant: Int) -> Text? {
+  if not is_reached(facts, person, :grant, role, instant) { return none }
+  if is_reached(facts, person, :deny, role, instant) { "was denied" } else { "held" }
 }
 
-fn headings_about(rows: [Row], person: Str) -> List<Text> {
+fn headings_about(facts: [Fact], person: Str) -> List<Text> {
   var lines = List<Text>()
   for role in ["a", "b"] {
     var start = first_instant
     for last in first_instant..=last_instant {
-      verb = verb_at(rows, person, role, last)
-      if last < last_instant and verb == verb_at(rows, person, role, last + 1) { continue }
+      verb = verb_at(facts, person, role, last)
+      if last < last_instant and verb == verb_at(facts, person, role, last + 1) { continue }
       when = match (start == first_instant, last == last_instant) {
         (true, true) => "at all times"
         (true, false) => "until {day(last + 1)}"
@@ -103,7 +103,7 @@ fn headings_about(rows: [Row], person: Str) -> List<Text> {
     }
   }
 
-  if lines.is_empty() and rows.any(row => row.subject == :person(person)) {
+  if lines.is_empty() and facts.any(fact => fact.subject == :person(person)) {
     lines.push("\"{person}\" was never granted a role")
   }
 
@@ -111,22 +111,22 @@ fn headings_about(rows: [Row], person: Str) -> List<Text> {
 }
 
 // Returns the full report's unindented lines.
-pub fn report_headings(rows: [Row]) -> List<Text> {
-  headings_about(rows, "a") + headings_about(rows, "b")
+pub fn report_headings(facts: [Fact]) -> List<Text> {
+  headings_about(facts, "a") + headings_about(facts, "b")
 }
 
 // Returns the warnings about the membership at this position.
-pub fn membership_warnings(rows: [Row], at: Int) -> List<Text> {
+pub fn membership_warnings(facts: [Fact], at: Int) -> List<Text> {
   var warnings = List<Text>()
-  if rows[at].kind != :member { return warnings }
-  for named in [rows[at].subject, :group(rows[at].target)] {
+  if facts[at].kind != :member { return warnings }
+  for named in [facts[at].subject, :group(facts[at].target)] {
     :group(group) = named else continue
-    first = rows.find_where(one => {
+    first = facts.find_where(one => {
       one.kind == :member and (one.subject == named or one.target == group)
     })
 
-    has_members = rows.any(one => one.kind == :member and one.target == group)
-    is_subject = rows.any(one => one.subject == named)
+    has_members = facts.any(one => one.kind == :member and one.target == group)
+    is_subject = facts.any(one => one.subject == named)
     if first != at or (has_members and is_subject) { continue }
     reason = if has_members { "has no rules and is in no group" } else { "has no members" }
     warnings.push("this membership has no effect, since group \"{group}\" {reason}")

@@ -1,11 +1,11 @@
-import ./helpers { directory_of, row }
+import ./helpers { directory_of, fact }
 import ./spans { open_end, open_start }
 
 test "a name's quotes are doubled wherever it's printed" {
   directory = directory_of([
-    row(:member, :person(`p"`), `g"`, open_start, open_end),
-    row(:grant, :group(`g"`), `r"`, open_start, open_end),
-    row(:deny, :person(`q"`), `r"`, open_start, open_end),
+    fact(:member, :person(`p"`), `g"`, open_start, open_end),
+    fact(:grant, :group(`g"`), `r"`, open_start, open_end),
+    fact(:deny, :person(`q"`), `r"`, open_start, open_end),
   ])
   expect describe_person(directory, `p"`, Question {}).lines() == [
     `"p""" held "r""" at all times`,

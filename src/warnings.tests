@@ -1,7 +1,7 @@
-import ./helpers { Row, directory_of, row }
+import ./helpers { Fact, directory_of, fact }
 import ./model { Draft }
 
-fn warnings_for(rows: [Row]) -> List<Text> { find_warnings(directory_of(rows).records) }
+fn warnings_for(facts: [Fact]) -> List<Text> { find_warnings(directory_of(facts).records) }
 
 fn no_effect(line: Int, reason: Str) -> Text {
   "test:{line}: warning: this membership has no effect, since {reason}"
@@ -9,9 +9,9 @@ fn no_effect(line: Int, reason: Str) -> Text {
 
 test "a second spelling is reported once, and only among names of the same sort" {
   expect warnings_for([
-    row(:member, :person("Ann"), "Staff", 0, 9),
-    row(:member, :person("Bo"), "staff", 0, 9),
-    row(:grant, :group("staff"), "ANN", 0, 9),
+    fact(:member, :person("Ann"), "Staff", 0, 9),
+    fact(:member, :person("Bo"), "staff", 0, 9),
+    fact(:grant, :group("staff"), "ANN", 0, 9),
   ])
     == [
       `test:2: warning: group "staff" is not the same as "Staff"`,
@@ -21,13 +21,13 @@ test "a second spelling is reported once, and only among names of the same sort"
 
 test "a denial that names something unused is reported" {
   expect warnings_for([
-    row(:member, :person("Ann"), "temps", 0, 9),
-    row(:grant, :group("temp"), "pay", 0, 9),
-    row(:deny, :person("Ann"), "pay", 0, 9),
-    row(:deny, :group("temps"), "pay", 0, 9),
-    row(:deny, :person("Anne"), "pay", 0, 9),
-    row(:deny, :group("temp"), "pay", 0, 9),
-    row(:deny, :person("Ann"), "pays", 0, 9),
+    fact(:member, :person("Ann"), "temps", 0, 9),
+    fact(:grant, :group("temp"), "pay", 0, 9),
+    fact(:deny, :person("Ann"), "pay", 0, 9),
+    fact(:deny, :group("temps"), "pay", 0, 9),
+    fact(:deny, :person("Anne"), "pay", 0, 9),
+    fact(:deny, :group("temp"), "pay", 0, 9),
+    fact(:deny, :person("Ann"), "pays", 0, 9),
   ])
     == [
       `test:5: warning: this denial has no effect, since person "Anne" has no memberships or grants`,
@@ -38,8 +38,8 @@ test "a denial that names something unused is reported" {
 
 test "a person's second spelling is reported, even if it's an accented letter's case" {
   expect warnings_for([
-    row(:grant, :person("Émile"), "pay", 0, 9),
-    row(:member, :person("émile"), "barred", 0, 9),
+    fact(:grant, :person("Émile"), "pay", 0, 9),
+    fact(:member, :person("émile"), "barred", 0, 9),
   ])
     == [
       `test:2: warning: person "émile" is not the same as "Émile"`,
@@ -106,18 +106,18 @@ fn Disguise.apply(self, name: Str) -> Text {
   }
 }
 
-fn row_that_names(sort: Sort, name: Str) -> Row {
+fn fact_that_names(sort: Sort, name: Str) -> Fact {
   match sort {
-    :person => row(:member, :person(name), "staff", 0, 9)
-    :group => row(:member, :person("Bo"), name, 0, 9)
-    :role => row(:grant, :person("Bo"), name, 0, 9)
+    :person => fact(:member, :person(name), "staff", 0, 9)
+    :group => fact(:member, :person("Bo"), name, 0, 9)
+    :role => fact(:grant, :person("Bo"), name, 0, 9)
   }
 }
 
 // Gives each group a rule, so that every membership has an effect.
-fn with_rules(rows: [Row]) -> List<Row> {
-  memberships = rows.filter(one => one.kind == :member)
-  rows + memberships.map(one => row(:grant, :group(one.target), "pay", 0, 9))
+fn with_rules(facts: [Fact]) -> List<Fact> {
+  memberships = facts.filter(one => one.kind == :member)
+  facts + memberships.map(one => fact(:grant, :group(one.target), "pay", 0, 9))
 }
 
 test "two spellings that look alike are always warned of" (
@@ -131,20 +131,20 @@ test "two spellings that look alike are always warned of" (
     name
   })
 
-  warnings = warnings_for(with_rules(names.map(name => row_that_names(sort, name))))
+  warnings = warnings_for(with_rules(names.map(name => fact_that_names(sort, name))))
   expect warnings.size == if names[0] == names[1] { 0 } else { 1 }
   expect warnings.all(one => one.starts_with("test:2: warning: {sort.name} "))
 }
 
 test "names that anyone can tell apart aren't warned of" {
   names = ["team 1 12", "team 11 2", "team 1-12", "C", "C++", "C#", "Rene", "Ren\u{e9}"]
-  expect warnings_for(with_rules(names.map(name => row_that_names(:group, name)))).is_empty()
+  expect warnings_for(with_rules(names.map(name => fact_that_names(:group, name)))).is_empty()
 }
 
 test "a warning shows the characters that make a name differ" {
   expect warnings_for([
-    row(:grant, :person("O'Neil"), "sign-off", 0, 9),
-    row(:deny, :person("O'Neil"), "sign\u{2013}off", 0, 9),
+    fact(:grant, :person("O'Neil"), "sign-off", 0, 9),
+    fact(:deny, :person("O'Neil"), "sign\u{2013}off", 0, 9),
   ])
     == [
       `test:2: warning: role "sign<U+2013>off" is not the same as "sign-off"`,
@@ -154,10 +154,10 @@ test "a warning shows the characters that make a name differ" {
 
 test "a group is warned of once, at its first membership, and a subject before a target" {
   expect warnings_for([
-    row(:deny, :group("Ann"), "pay", 0, 9),
-    row(:member, :group("Ann"), "Leavrs", 0, 9),
-    row(:member, :group("Ann"), "Leavrs", 0, 9),
-    row(:grant, :person("Leavrs"), "pay", 0, 9),
+    fact(:deny, :group("Ann"), "pay", 0, 9),
+    fact(:member, :group("Ann"), "Leavrs", 0, 9),
+    fact(:member, :group("Ann"), "Leavrs", 0, 9),
+    fact(:grant, :person("Leavrs"), "pay", 0, 9),
   ])
     == [
       `test:1: warning: this denial has no effect, since group "Ann" has no members`,
@@ -168,12 +168,12 @@ test "a group is warned of once, at its first membership, and a subject before a
 
 test "a group with members and any record of its own isn't warned of, whatever the times" {
   expect warnings_for([
-    row(:member, :person("Ann"), "temps", 0, 1),
-    row(:grant, :person("Ann"), "pay", 0, 1),
+    fact(:member, :person("Ann"), "temps", 0, 1),
+    fact(:grant, :person("Ann"), "pay", 0, 1),
     each(
-      row(:grant, :group("temps"), "pay", 5, 9),
-      row(:deny, :group("temps"), "pay", 5, 9),
-      row(:member, :group("temps"), "temps", 5, 9),
+      fact(:grant, :group("temps"), "pay", 5, 9),
+      fact(:deny, :group("temps"), "pay", 5, 9),
+      fact(:member, :group("temps"), "temps", 5, 9),
     ),
   ]).is_empty()
 }
@@ -185,26 +185,26 @@ test "a misspelled group, or a person typed as one, never cuts off a denial in s
   others: List<Draft>,
   depth: Depth,
 ) {
-  var chain: List<Row> = [row(:member, :person("Ann"), "team 1", 0, 9)]
+  var chain: List<Fact> = [fact(:member, :person("Ann"), "team 1", 0, 9)]
   for level in 1..depth {
-    chain.push(row(:member, :group("team {level}"), "team {level + 1}", 0, 9))
+    chain.push(fact(:member, :group("team {level}"), "team {level + 1}", 0, 9))
   }
 
   at = each(0..depth)
   chain[at] = each(
-    Row { ..chain[at], target: "taem {at + 1}" },
-    Row { ..chain[at], subject: :group(if at == 0 { "Ann" } else { "taem {at}" }) },
+    Fact { ..chain[at], target: "taem {at + 1}" },
+    Fact { ..chain[at], subject: :group(if at == 0 { "Ann" } else { "taem {at}" }) },
   )
   rules = [
-    row(:grant, :person("Ann"), "pay", 0, 9),
-    row(:deny, :group("team {depth}"), "pay", 0, 9),
+    fact(:grant, :person("Ann"), "pay", 0, 9),
+    fact(:deny, :group("team {depth}"), "pay", 0, 9),
   ]
-  expect warnings_for(chain + rules + others.map(draft => draft.row()))
+  expect warnings_for(chain + rules + others.map(draft => draft.fact()))
     .any(one => one.starts_with("test:{at + 1}: warning: "))
 }
 
 fn warnings_about(names: [Text]) -> List<Text> {
-  warnings_for(names.map(name => row_that_names(:role, name)))
+  warnings_for(names.map(name => fact_that_names(:role, name)))
 }
 
 test "a name is warned of beside its capitals or small letters, in any alphabet" {

@@ -2,7 +2,7 @@
 import server/scenarios { run_command, write_file }
 import ../answers { Asked, conflicts_in }
 import ../audit { read_report }
-import ../helpers { Row }
+import ../helpers { Fact }
 import ../main { answer, csv_line, header, refusal, run_on_text, run_without_file, with_tool }
 import ../model { Draft }
 
@@ -84,15 +84,15 @@ test "the conflicts are the overlaps in the full report" (
   drawn_pairs: List<(Role, Role)>,
   drawn: Asked,
 ) with scenarios {
-  rows = drafts.map(((draft, role)) => {
-    row = draft.row()
-    if row.kind == :member { row } else { Row { ..row, target: role.name } }
+  facts = drafts.map(((draft, role)) => {
+    fact = draft.fact()
+    if fact.kind == :member { fact } else { Fact { ..fact, target: role.name } }
   })
 
   // These give every name a record, and grant nothing.
   known = "member,person,a,none,,\nmember,person,b,none,,\n"
     + Role.all.map(role => "deny,group,empty,{role.name},,\n").join("")
-  places = List.filled_by(rows.size, at => "in:{at + 2}")
+  places = List.filled_by(facts.size, at => "in:{at + 2}")
   asked = Asked { ..drawn, roles: [none, none] }
   var pairs: List<(Text, Text)> = [("b", "a")]
   for (one, other) in drawn_pairs {
@@ -100,16 +100,16 @@ test "the conflicts are the overlaps in the full report" (
   }
 
   with_tool(() => {
-    write_file("in", header + rows.map(csv_line).join("") + known)
+    write_file("in", header + facts.map(csv_line).join("") + known)
     full = run_command("in")
-    expected = conflicts_in(asked.answer(read_report(full.stdout, rows, places)), pairs)
+    expected = conflicts_in(asked.answer(read_report(full.stdout, facts, places)), pairs)
     conflicts = pairs.map(((one, other)) => " --conflict {one} {other}").join("")
     outcome = run_command("in" + asked.options() + conflicts)
     expect outcome.exit_code == 0 and outcome.stderr == full.stderr
     if expected.is_empty() {
       expect outcome.stdout == "nothing found\n"
     } else {
-      expect read_report(outcome.stdout, rows, places) == expected
+      expect read_report(outcome.stdout, facts, places) == expected
       expect not outcome.stdout.contains("never granted")
     }
   })

@@ -134,13 +134,13 @@ test "a bad record is reported whatever the question, and before an unknown name
 }
 
 fn expect_model_answer(entries: [Entry], styles: [Style; 3], asked: Asked) {
-  rows = entries.map(entry => entry.draft.row())
+  facts = entries.map(entry => entry.draft.fact())
   written = export(entries, styles, at => entries[at].cells())
   with_tool(() => {
     full = run_on(written)
-    expected = asked.answer(read_report(full.stdout, rows, written.places))
+    expected = asked.answer(read_report(full.stdout, facts, written.places))
     outcome = run_on(written, asked.options())
-    if asked.unknown_name(rows) is some(name) {
+    if asked.unknown_name(facts) is some(name) {
       expect outcome
         == CommandResult { exit_code: 2, stderr: "{full.stderr}roles: no record names {name}\n" }
       return
@@ -152,7 +152,7 @@ fn expect_model_answer(entries: [Entry], styles: [Style; 3], asked: Asked) {
     } else if expected.is_empty() {
       expect outcome.stdout == "nothing found\n"
     } else {
-      expect read_report(outcome.stdout, rows, written.places) == expected
+      expect read_report(outcome.stdout, facts, written.places) == expected
       expect not outcome.stdout.contains("never granted")
     }
   })

@@ -92,20 +92,20 @@ test "a file that's named twice has its rules listed twice" with scenarios {
 }
 
 test "the printed intervals are the model's" (drafts: List<Draft>) with scenarios {
-  rows = drafts.map(draft => draft.row())
-  outcome = run_on_text(header + rows.map(csv_line).join(""))
+  facts = drafts.map(draft => draft.fact())
+  outcome = run_on_text(header + facts.map(csv_line).join(""))
   expect outcome.exit_code == 0
-  expect headings(outcome.stdout) == report_headings(rows)
+  expect headings(outcome.stdout) == report_headings(facts)
 }
 
 fn expect_model_report(entries: [Entry], styles: [Style; 3]) {
-  rows = entries.map(entry => entry.draft.row())
+  facts = entries.map(entry => entry.draft.fact())
   written = export(entries, styles, at => entries[at].cells())
   with_tool(() => {
     outcome = run_on(written)
     expect outcome.exit_code == 0
-    expect headings(outcome.stdout) == report_headings(rows)
-    expect_true_chains(outcome.stdout, rows, written.places)
+    expect headings(outcome.stdout) == report_headings(facts)
+    expect_true_chains(outcome.stdout, facts, written.places)
   })
 }
 

@@ -124,11 +124,11 @@ test "the warnings about memberships are the model's, and come after all others"
   styles: [Style; 3],
 ) with scenarios {
   entries = drawn.sorted_by(entry => entry.file)
-  rows = entries.map(entry => entry.draft.row())
+  facts = entries.map(entry => entry.draft.fact())
   written = export(entries, styles, at => entries[at].cells())
   var expected = List<Text>()
   for at, place in written.places {
-    for one in membership_warnings(rows, at) { expected.push("roles: {place}: warning: {one}") }
+    for one in membership_warnings(facts, at) { expected.push("roles: {place}: warning: {one}") }
   }
 
   with_tool(() => {
