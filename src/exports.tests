@@ -1,5 +1,6 @@
 // Generated records, spread over three files that are each written in their own untidy way. The
 // writer notes where it put each row, so tests can check the places that the program cites.
+import ./csv_text { LineEnd }
 import ./model { Draft, day }
 import ./spans { open_end, open_start }
 
@@ -23,7 +24,7 @@ type Remarks = [Remark?; 2]
 pub data Style {
   rotation: Rotation,
   has_mark: Bool,
-  has_cr: Bool,
+  end: LineEnd,
   has_last_line_end: Bool,
   first_remarks: Remarks,
   last_remarks: Remarks,
@@ -42,14 +43,16 @@ pub data File { name: Text, text: Text }
 // `places` has the file and line of each entry, as in "1.csv:4".
 pub data Export { files: List<File>, places: List<Text> }
 
-const columns: List<Text> = ["kind", "subject_type", "Subject", " target ", "from", "UNTIL", "note"]
+const untidy_columns: List<Text> = [
+  "kind", "subject_type", "Subject", " target ", "from", "UNTIL", "note",
+]
 
 fn Entry.time(self, instant: Int) -> Text {
   if instant == open_start or instant == open_end { return "" }
   if @spelling == :with_offset { "{day(instant - 1)}T22:30:00.000-01:30" } else { day(instant) }
 }
 
-// Returns the cells as they're written in CSV, in the order of `columns`.
+// Returns the cells as they're written in CSV, in the order of `untidy_columns`.
 pub fn Entry.cells(self) -> List<Text> {
   fact = @draft.fact()
   (subject_type, subject) = match fact.subject {
@@ -73,10 +76,6 @@ pub fn Entry.cells(self) -> List<Text> {
   [" {kind}", "{sort}\t", "\" {subject} \"", "{fact.target}\u{a0}", " {from}", "{until} ", note]
 }
 
-fn Style.line_end(self) -> Str {
-  if @has_cr { "\r\n" } else { "\n" }
-}
-
 pub fn Style.line(self, cells: [Text]) -> Text {
   List.filled_by(cells.size, at => cells[(at + @rotation) % cells.size]).join(",")
 }
@@ -91,20 +90,20 @@ pub fn export(entries: [Entry], styles: [Style; 3], cells_at: fn(Int) -> List<Te
   for number, style in styles {
     name = "{number}.csv"
     var text: Text = if style.has_mark { "\u{feff}" } else { "" }
-    for remark in lines_of(style.first_remarks) { text.add(remark + style.line_end()) }
-    text.add(style.line(columns))
+    for remark in lines_of(style.first_remarks) { text.add(remark + style.end.written) }
+    text.add(style.line(untidy_columns))
     for at, entry in entries {
       if entry.file != number { continue }
-      text.add(style.line_end())
-      if entry.clutter == :after_empty_line { text.add(style.line_end()) }
-      if entry.clutter == :after_blank_cells { text.add(", ,,\"\",,,{style.line_end()}") }
-      for remark in lines_of(entry.remarks_above) { text.add(remark + style.line_end()) }
+      text.add(style.end.written)
+      if entry.clutter == :after_empty_line { text.add(style.end.written) }
+      if entry.clutter == :after_blank_cells { text.add(", ,,\"\",,,{style.end.written}") }
+      for remark in lines_of(entry.remarks_above) { text.add(remark + style.end.written) }
       places[at] = "{name}:{text.count("\n") + 1}"
       text.add(style.line(cells_at(at)))
     }
 
-    for remark in lines_of(style.last_remarks) { text.add(style.line_end() + remark) }
-    if style.has_last_line_end { text.add(style.line_end()) }
+    for remark in lines_of(style.last_remarks) { text.add(style.end.written + remark) }
+    if style.has_last_line_end { text.add(style.end.written) }
     files.push(File { name, text })
   }
 

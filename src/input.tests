@@ -1,4 +1,4 @@
-const header = "kind,subject_type,subject,target,from,until\n"
+import ./csv_text { columns, csv_line, header, in_quotes }
 
 test "each kind of record is read, with its line" {
   records = parse_records(
@@ -103,15 +103,11 @@ table OtherHeading | written: Str {
 
 data OtherColumn { heading: OtherHeading, position: Position, cell: Text }
 
-fn csv_line(cells: [Text]) -> Text {
-  cells.map(cell => "\"" + cell.replace("\"", "\"\"") + "\"").join(",") + "\n"
-}
-
 test "nothing that the layout ignores changes what a file says" (
   others: List<OtherColumn>,
   blank_rows: [BlankRows; 3],
 ) {
-  var headings: List<Text> = ["kind", "subject_type", "subject", "target", "from", "until"]
+  var headings = copy columns
   var cells: List<Text> = ["deny", "person", "Ann", "pay", "1970-01-02", "1970-01-03"]
   for other in others {
     at = other.position % (headings.size + 1)
@@ -119,11 +115,11 @@ test "nothing that the layout ignores changes what a file says" (
     cells.insert(at, other.cell)
   }
 
-  blank = csv_line(headings.map(_ => " "))
+  blank = csv_line(headings.map(_ => in_quotes(" ")))
   text = blank.repeat(blank_rows[0])
-    + csv_line(headings)
+    + csv_line(headings.map(in_quotes))
     + blank.repeat(blank_rows[1])
-    + csv_line(cells)
+    + csv_line(cells.map(in_quotes))
     + blank.repeat(blank_rows[2])
 
   // quotes.tests says which notes these are.

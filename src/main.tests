@@ -2,15 +2,10 @@
 // other topic has a file in command/, which uses these helpers.
 import server/scenarios { CommandResult, run_command, write_file }
 import ./exports { Export }
-import ./helpers { Fact }
-import ./model { day }
-import ./spans { open_end, open_start }
 
 const members: [u8] = embed "../example/members.csv"
 const rules: [u8] = embed "../example/rules.csv"
 pub const example_report: [u8] = embed "../example/report.txt"
-pub const header = "kind,subject_type,subject,target,from,until\n"
-pub const noted_header = "kind,subject_type,subject,target,from,until,note\n"
 
 // The messages that several topics expect.
 pub const wrong_width = "a row has a different number of cells than the header"
@@ -62,17 +57,6 @@ pub fn refusal(message: Str) -> CommandResult {
 // Returns a report's unindented lines.
 pub fn headings(printed: Str) -> List<Text> {
   printed.lines().filter(line => not line.starts_with(" ")).map(line => "{line}")
-}
-
-pub fn csv_line(fact: Fact) -> Text {
-  subject = match fact.subject {
-    :person(name) => "person,{name}"
-    :group(name) => "group,{name}"
-  }
-
-  from = if fact.start == open_start { "" } else { day(fact.start) }
-  until = if fact.end == open_end { "" } else { day(fact.end) }
-  "{fact.kind.name},{subject},{fact.target},{from},{until}\n"
 }
 
 test "the example gives its report, with the files in either order" with scenarios {

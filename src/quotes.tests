@@ -1,14 +1,8 @@
 // Files with stray quotes in their notes, and files with real notes of several lines.
+import ./csv_text { LineEnd, Note, bare_header, columns, csv_line, denial, header }
 import ./input { BadLine, parse_records }
 
-const columns: List<Text> = ["kind", "subject_type", "subject", "target", "from", "until"]
-
 type Position = Int where 0 <= it <= 6
-
-table LineEnd | written: Str {
-  lf          | "\n"
-  cr_lf       | "\r\n"
-}
 
 // All of these are read as the word.
 type Spelling = plain | capitals | padded | oddly_padded
@@ -22,22 +16,11 @@ fn Spelling.of(self, word: Str) -> Text {
   }
 }
 
-table Note | written: Str   | has_stray_quote: Bool {
-  blank    | ""             | false
-  ditto    | "\""           | true
-  opening  | "\"as above"   | true
-  closing  | "as above\""   | true
-  quoted   | "\"Lee, Ann\"" | false
-  long     | "\"one\ntwo\"" | false
-  ticket   | "#4711"        | false
-  tickets  | "\"#1\n#2\""   | false
-}
-
 data NotedRow { kind: Kind, spelling: Spelling, note: Note }
 
-fn line_of(take cells: List<Text>, position: Position, note: Str, end: LineEnd) -> Text {
+fn line_with_note(take cells: List<Text>, position: Position, note: Str, end: LineEnd) -> Text {
   cells.insert(position, note)
-  cells.join(",") + end.written
+  csv_line(cells, end)
 }
 
 test "stray quotes in the notes never make a record vanish" (
@@ -46,10 +29,10 @@ test "stray quotes in the notes never make a record vanish" (
   position: Position,
   end: LineEnd,
 ) {
-  var text = line_of(columns, position, heading.written, end)
+  var text = line_with_note(columns, position, heading.written, end)
   for at, row in rows {
     cells: List<Text> = [row.spelling.of(row.kind.name), "person", "Ann", "role{at}", "", ""]
-    text.add(line_of(cells, position, row.note.written, end))
+    text.add(line_with_note(cells, position, row.note.written, end))
   }
 
   records = parse_records("in.csv", text) catch _ {
@@ -78,20 +61,18 @@ fn with_ditto_marks(
       cells.insert(if note < before { 0 } else { cells.size }, if is_ditto { "\"" } else { "" })
     }
 
-    text.add(cells.join(",") + end.written)
+    text.add(csv_line(cells, end))
   }
 
   text
 }
-
-const valid_denial: List<Text> = ["deny", "person", "Ann", "pay", "", ""]
 
 // The harmful ways are too rare to be drawn, so this tries all the ways to put ditto marks in up to
 // two notes on each side of the header and of the rows.
 test "ditto marks in several columns never make a record vanish" {
   (before, after, records) = (each(0..=2), each(0..=2), each(1..=2))
   end = each(LineEnd.all)
-  (lines, notes) = ([columns] + List.filled(records, valid_denial), before + after)
+  (lines, notes) = ([columns] + List.filled(records, denial), before + after)
   for marks in 0..1 << (notes * lines.size) {
     found = parse_records("in.csv", with_ditto_marks(lines, notes, before, marks, end)) catch _ {
       expect marks != 0
@@ -112,11 +93,11 @@ const bad_denials: List<List<Text>> = [
 test "stray quotes in one column never hide a record's mistake" {
   (bad, position) = (each(bad_denials), each(0..=6))
   (one, other) = (each(Note.all), each(Note.all))
-  for lines in [[columns, bad, valid_denial], [columns, valid_denial, bad]] {
+  for lines in [[columns, bad, denial], [columns, denial, bad]] {
     for last in Note.all {
-      text = line_of(lines[0], position, one.written, :lf)
-        + line_of(lines[1], position, other.written, :lf)
-        + line_of(lines[2], position, last.written, :lf)
+      text = line_with_note(lines[0], position, one.written, :lf)
+        + line_with_note(lines[1], position, other.written, :lf)
+        + line_with_note(lines[2], position, last.written, :lf)
       expect parse_records("in.csv", text) fails BadLine { .. }
     }
   }
@@ -124,8 +105,7 @@ test "stray quotes in one column never hide a record's mistake" {
 
 test "ditto marks in several columns never hide a record's mistake" {
   (before, after, bad) = (each(0..=2), each(0..=2), each(bad_denials))
-  lines: List<List<Text>> =
-    each([columns, bad], [columns, bad, valid_denial], [columns, valid_denial, bad])
+  lines: List<List<Text>> = each([columns, bad], [columns, bad, denial], [columns, denial, bad])
   notes = before + after
   for marks in 0..1 << (notes * lines.size) {
     text = with_ditto_marks(lines, notes, before, marks, :lf)
@@ -181,9 +161,10 @@ test "a note is refused exactly if it has a line break, and a piece that's just 
   is_refused = rest.any(((cut, _)) => cut != :comma)
     and (first is :keyword(_, _) or rest.any(((_, piece)) => piece is :keyword(_, _)))
 
-  denial: List<Text> = ["deny", "person", "Ann", "pay", "", ""]
-  in_header = "\n" + line_of(columns, position, note, end) + line_of(denial, position, "", end)
-  in_row = "\n" + line_of(columns, position, "", end) + line_of(denial, position, note, end)
+  in_header =
+    "\n" + line_with_note(columns, position, note, end) + line_with_note(denial, position, "", end)
+  in_row =
+    "\n" + line_with_note(columns, position, "", end) + line_with_note(denial, position, note, end)
   expect stray_quote_in(in_header) == if is_refused { 2 } else { none }
   expect stray_quote_in(in_row) == if is_refused { 3 } else { none }
 }
@@ -194,37 +175,36 @@ test "a stray quote is blamed in any column, and before the row's other mistakes
     "grant,person,\"Ann,pay,,\ndeny,person,Bo\",pay,,",
     "grant,person,Ann,pay,,\"\ndeny,person,Ann,pay,\",",
   )
-  expect stray_quote_in("{columns.join(",")}\n{row}\n") == 2
+  expect stray_quote_in("{header}{row}\n") == 2
 }
 
 test "real notes beside each other are read as they are, even if they look like ditto marks" {
   long = each("\"one\ntwo\"", "\"\n\"", "\",,,,,,,,\n,,,,,,,,\"")
   short = each("member", "person", "\"review, deny\"", "\",deny,\"", "\",group,\"")
   notes = each("{long},{short}", "{short},{long}")
-  (header, denial) = (columns.join(","), "deny,person,Ann,pay,,")
-  expect stray_quote_in("{header},{notes}\n{denial},,\n") is none
-  expect stray_quote_in("{header},a,b\n{denial},{notes}\n") is none
+  expect stray_quote_in("{bare_header},{notes}\ndeny,person,Ann,pay,,,,\n") is none
+  expect stray_quote_in("{bare_header},a,b\ndeny,person,Ann,pay,,,{notes}\n") is none
 }
 
 test "ditto marks that only swallow a blank row lose no record" {
-  expect stray_quote_in("note,{columns.join(",")}\n\",,,,,,\n\",deny,person,Ann,pay,,\n") is none
+  expect stray_quote_in("note,{header}\",,,,,,\n\",deny,person,Ann,pay,,\n") is none
 }
 
 test "a real heading of several lines may split the header into two halves of one width" {
-  header = each(
+  split_header = each(
     "a,kind,subject_type,subject,\"\n\",member,target,from,until",
     "a,kind,subject_type,subject,\",\n,\",member,target,from,until",
   )
-  expect stray_quote_in("{header}\n,deny,person,Ann,,,pay,,\n") is none
+  expect stray_quote_in("{split_header}\n,deny,person,Ann,,,pay,,\n") is none
 }
 
 test "ditto marks that join a blank row, the header and a record are refused" {
-  text = "\",\n\",{columns.join(",")},\"\n\",deny,person,Ann,pay,,,\n"
+  text = "\",\n\",{bare_header},\"\n\",deny,person,Ann,pay,,,\n"
   expect stray_quote_in(text) == 1
 }
 
 test "a remark between those ditto marks doesn't pass for the header" {
-  remark = each("# Exported", "#,{columns.join(",")}")
-  text = "\",\n{remark}\n\",{columns.join(",")},\"\n\",deny,person,Ann,pay,,,\n"
+  remark = each("# Exported", "#,{bare_header}")
+  text = "\",\n{remark}\n\",{bare_header},\"\n\",deny,person,Ann,pay,,,\n"
   expect stray_quote_in(text) == 1
 }

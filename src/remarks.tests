@@ -1,6 +1,5 @@
+import ./csv_text { LineEnd, Note, bare_header, columns, csv_line, denial, header }
 import ./input { BadLine, parse_records }
-
-const columns = "kind,subject_type,subject,target,from,until"
 
 fn lines_of_records(text: Str) -> List<Int> {
   parse_records("in.csv", text).map(record => record.origin.line)
@@ -8,26 +7,25 @@ fn lines_of_records(text: Str) -> List<Int> {
 
 test "a # is ordinary text unless it starts its line" {
   start = each(" ", "\t", "\u{feff}")
-  expect lines_of_records("{columns}\n{start}# Rules\n") fails BadLine {
+  expect lines_of_records("{header}{start}# Rules\n") fails BadLine {
     line: 2,
     problem: :bad_csv(:wrong_cell_count),
   }
 
-  expect lines_of_records("\"#\",{columns}\n\"#1\",deny,person,#Ann,#pay,,") == [2]
+  expect lines_of_records("\"#\",{header}\"#1\",deny,person,#Ann,#pay,,") == [2]
 }
 
 test "the lines of a quoted note belong to that note" {
   note = each("\"a\n#b\"", "\"5\"\" wide\n#b\n#\"\"c\"", "\"\r\n#\"")
-  expect lines_of_records("#\"\n{columns},n\ndeny,person,Ann,pay,,,{note}\n#\"") == [3]
-  expect lines_of_records("{columns},n\ndeny,person,Ann,pay,,,\"a\n# b, deny\n\"") fails BadLine {
-    line: 2,
-    problem: :stray_quote,
-  }
+  expect lines_of_records("#\"\n{bare_header},n\ndeny,person,Ann,pay,,,{note}\n#\"") == [3]
+  expect lines_of_records(
+    "{bare_header},n\ndeny,person,Ann,pay,,,\"a\n# b, deny\n\""
+  ) fails BadLine { line: 2, problem: :stray_quote }
 }
 
 test "a # in front of a record is refused, if no record could start that way" {
   text = each(
-    "{columns}\n#deny,person,Ann,pay,,",
+    "{header}#deny,person,Ann,pay,,",
     "Subject_Type,kind,subject,target,from,until\n#person,deny,Ann,pay,,",
     "from,until,kind,subject_type,subject,target\n#,,deny,person,Ann,pay",
     "\u{feff}until,from,kind,subject_type,subject,target\n#2024-01-01,,deny,person,Ann,pay",
@@ -38,11 +36,11 @@ test "a # in front of a record is refused, if no record could start that way" {
 test "a record whose first cell starts with # is still read" {
   above = each("\u{feff}\n", " , \r\n", "# \"\n")
   rows = each(
-    "ticket,{columns}\n#4711,deny,person,Ann,pay,,",
-    "\"#\",{columns}\n#,\" DENY\",Group\u{a0},\"Lee, Ann\",pay,,",
+    "ticket,{header}#4711,deny,person,Ann,pay,,",
+    "\"#\",{header}#,\" DENY\",Group\u{a0},\"Lee, Ann\",pay,,",
     "subject,kind,subject_type,target,from,until\n#ops,deny,group,pay,,",
     "target,subject,from,until,subject_type,kind\r\n#2,\"Lee, Ann\",,,person,deny\r",
-    "ticket,note,{columns}\n#4711,\"see\n#4712\",deny,person,Ann,pay,,",
+    "ticket,note,{header}#4711,\"see\n#4712\",deny,person,Ann,pay,,",
   )
   expect lines_of_records("{above}{rows}\n# End") == [3]
 }
@@ -59,12 +57,12 @@ test "such a record stops the run if it has a mistake" {
     "#1,,\",deny,person,Ann,pay,,\"a\n#b\",\"",
     "#1,,grant,person,Ann,pay,,,\"\n#2,,deny,person,Ann,pay,,,\"",
   )
-  expect lines_of_records("ticket,a,{columns},b\n{row}\n") fails BadLine { line: 2, .. }
+  expect lines_of_records("ticket,a,{bare_header},b\n{row}\n") fails BadLine { line: 2, .. }
 }
 
 test "a stray quote stops the run even if its record's first line passes for a remark" {
   row = "#1,\"see\n#2\",deny,person,Ann,pay,,,\""
-  expect lines_of_records("ticket,a,{columns},b\n{row}\n") fails BadLine {
+  expect lines_of_records("ticket,a,{bare_header},b\n{row}\n") fails BadLine {
     line: 3,
     problem: :bad_csv(:bare_quote),
   }
@@ -80,12 +78,12 @@ test "free text is a remark whatever the first column is" {
     "# see,\"the old list",
     "# one\rtwo, deny\r\r",
   )
-  expect lines_of_records("note,{columns}\n{remark}\n\"a\",deny,person,Ann,pay,,\n{remark}") == [3]
+  expect lines_of_records("note,{header}{remark}\n\"a\",deny,person,Ann,pay,,\n{remark}") == [3]
 }
 
 test "a line with few commas is still a row if it looks like a record" {
   row = each("#1,deny,person", "#1,deny,person,Ann", "# Leave\rx,deny,person")
-  expect lines_of_records("ticket,{columns}\n{row}\n") fails BadLine { line: 2, .. }
+  expect lines_of_records("ticket,{header}{row}\n") fails BadLine { line: 2, .. }
 }
 
 test "a record above the header is refused, even if each of its lines could be a remark" {
@@ -95,7 +93,7 @@ test "a record above the header is refused, even if each of its lines could be a
 
 test "a lone CR can't hide a record in a remark" {
   record = each("deny,person,Ann,pay,,", `"deny","person","Lee, Ann","pay","",""`)
-  expect lines_of_records("{columns}\n# Leave\r{record}\n") fails BadLine {
+  expect lines_of_records("{header}# Leave\r{record}\n") fails BadLine {
     line: 2,
     problem: :bad_csv(:bare_cr),
   }
@@ -110,26 +108,22 @@ fn reading_of(text: Str) -> Reading {
 
 type Position = Int where 0 <= it < 8
 
-table Note | written: Str {
-  blank    | ""
-  ticket   | "#4711"
-  quoted   | "\"Lee, Ann\""
-  long     | "\"see\n#4712\""
-}
+type RealNote = Note where not it.has_stray_quote
 
 // Each swap changes the order of the columns.
-data Layout { notes: [Note?; 2], swaps: List<(Position, Position)>, has_mark: Bool, has_cr: Bool }
+data Layout {
+  notes: [RealNote?; 2],
+  swaps: List<(Position, Position)>,
+  has_mark: Bool,
+  end: LineEnd,
+}
 
 // Returns each column's heading, and its cell in a denial.
 fn Layout.columns(self) -> List<(Text, Text)> {
-  var pairs: List<(Text, Text)> = [
-    ("subject", "Ann"),
-    ("kind", "deny"),
-    ("subject_type", "person"),
-    ("target", "pay"),
-    ("from", ""),
-    ("until", ""),
-  ]
+  var pairs = List.filled_by(columns.size, at => (columns[at], denial[at]))
+
+  // With the subject first, most layouts let a valid record start with #.
+  pairs.swap(0, 2)
   for note in @notes {
     if note is some(one) { pairs.insert(pairs.size / 2, ("note", one.written)) }
   }
@@ -138,20 +132,26 @@ fn Layout.columns(self) -> List<(Text, Text)> {
   pairs
 }
 
-fn Layout.header(self) -> Text { @columns().map(pair => pair.0).join(",") }
+fn Layout.headings(self) -> List<Text> { @columns().map(pair => pair.0) }
 
 fn Layout.denial(self) -> List<Text> { @columns().map(pair => pair.1) }
 
-fn Layout.file(self, rows: [Text]) -> Text {
-  (mark, end) = (if @has_mark { "\u{feff}" } else { "" }, if @has_cr { "\r\n" } else { "\n" })
-  mark + rows.map(row => row + end).join("")
+fn Layout.reading(self, rows: [List<Text>]) -> Reading {
+  mark = if @has_mark { "\u{feff}" } else { "" }
+  reading_of(mark + rows.map(cells => csv_line(cells, @end)).join(""))
+}
+
+fn with_prefix(prefix: Str, take cells: List<Text>) -> List<Text> {
+  cells[0].insert(0, prefix)
+  cells
 }
 
 // Puts the cells below the header, and then above it.
 fn expect_hash_is_letter(layout: Layout, cells: [Text]) {
-  (row, header) = (cells.join(","), layout.header())
-  expect reading_of(layout.file([header, "#{row}"])) == reading_of(layout.file([header, "T{row}"]))
-  expect reading_of(layout.file(["#{row}", header])) == reading_of(layout.file(["T{row}", header]))
+  (hashed, lettered) = (with_prefix("#", cells), with_prefix("T", cells))
+  headings = layout.headings()
+  expect layout.reading([headings, hashed]) == layout.reading([headings, lettered])
+  expect layout.reading([hashed, headings]) == layout.reading([lettered, headings])
 }
 
 test "a valid record is never a remark, wherever it stands" (layout: Layout) {
@@ -172,8 +172,7 @@ test "nor is a record of one line that lacks a cell, or has a wrong one" (layout
 }
 
 test "nor is a header" (layout: Layout) {
-  (header, denial) = (layout.header(), layout.denial().join(","))
-  expect reading_of(layout.file(["#,{header}", "#1,{denial}"])) == :records([2])
+  expect layout.reading([["#"] + layout.headings(), ["#1"] + layout.denial()]) == :records([2])
 }
 
 table Piece | written: Str {
@@ -190,10 +189,8 @@ test "other text is a remark if it has three commas at most, or only commas afte
   first: Piece,
   rest: List<Piece>,
 ) {
-  line = "#" + ([first] + rest).map(piece => piece.written).join(",")
-  header = "n,{layout.header()}"
-  denial = "1,{layout.denial().join(",")}"
-  reading = reading_of(layout.file([line, header, line, denial, line]))
+  line = with_prefix("#", ([first] + rest).map(piece => "{piece.written}"))
+  reading = layout.reading([line, ["n"] + layout.headings(), line, ["1"] + layout.denial(), line])
   if rest.size <= 3 or rest.all(piece => piece == :nothing) {
     expect reading == :records([4])
   } else {

@@ -1,7 +1,8 @@
 // Files that are refused, and the message for each.
 import server/scenarios { CommandResult, run_command, write_file }
+import ../csv_text { header }
 import ../exports { Entry, Style, export }
-import ../main { bad_kind, header, hint, refusal, run_on, time_rule, with_tool, wrong_width }
+import ../main { bad_kind, hint, refusal, run_on, time_rule, with_tool, wrong_width }
 
 test "a mistake in any file means that there's no report" with scenarios {
   with_tool(() => {

@@ -2,12 +2,12 @@
 import server/scenarios { run_command, write_file }
 import ../answers { Asked, conflicts_in }
 import ../audit { read_report }
+import ../csv_text { file_of, header }
 import ../helpers { Fact }
-import ../main { answer, csv_line, header, refusal, run_on_text, run_without_file, with_tool }
+import ../main { answer, refusal, run_on_text, run_without_file, with_tool }
 import ../model { Draft }
 
-const buyers = """
-  kind,subject_type,subject,target,from,until
+const buyers = header + """
   grant,person,Ann,pay,2024-03-01,
   member,person,Ann,Buyers,2024-01-01,2024-05-01
   grant,group,Buyers,vendor,,
@@ -37,8 +37,7 @@ test "a conflict spans several grants, but not a denial or a handover" with scen
 }
 
 test "conflicts combine with a period and a person, and each pair counts once" with scenarios {
-  text = """
-    kind,subject_type,subject,target,from,until
+  text = header + """
     grant,person,Zoë,vendor,,
     grant,person,Zoë,pay,2024-01-01,
     grant,person,Zoë,audit,2024-08-01,2024-09-01
@@ -100,7 +99,7 @@ test "the conflicts are the overlaps in the full report" (
   }
 
   with_tool(() => {
-    write_file("in", header + facts.map(csv_line).join("") + known)
+    write_file("in", file_of(facts) + known)
     full = run_command("in")
     expected = conflicts_in(asked.answer(read_report(full.stdout, facts, places)), pairs)
     conflicts = pairs.map(((one, other)) => " --conflict {one} {other}").join("")

@@ -2,13 +2,13 @@
 import server/scenarios { CommandResult, run_command, write_file }
 import ../answers { Asked }
 import ../audit { read_report }
+import ../csv_text { header }
 import ../exports { Entry, Style, export }
 import ../main {
-  answer, bad_line, header, refusal, run_on, run_on_text, run_without_file, time_rule, with_tool,
+  answer, bad_line, refusal, run_on, run_on_text, run_without_file, time_rule, with_tool,
 }
 
-const office = """
-  kind,subject_type,subject,target,from,until
+const office = header + """
   member,person,Ann,Payables,2024-01-01,2025-01-01
   member,group,Payables,Finance,2024-03-01,
   grant,group,Finance,pay,,

@@ -1,6 +1,7 @@
 // Stray quotes that swallow a record, and real notes of several lines.
 import server/scenarios
-import ../main { answer, bad_line, noted_header, run_on_text }
+import ../csv_text { bare_header, noted_header }
+import ../main { answer, bad_line, run_on_text }
 
 const stray_quote =
   "a cell runs over several lines and seems to swallow a record, so look for a stray quote"
@@ -20,7 +21,7 @@ test "ditto marks that swallow a denial with a mistyped kind are refused" with s
 }
 
 test "ditto marks in the first column are refused" with scenarios {
-  text = "note,kind,subject_type,subject,target,from,until\r\n"
+  text = "note,{bare_header}\r\n"
     + "first,grant,person,Ann,pay,,\r\n"
     + "\", DENY ,person,Ann,pay,2024-06-01,\r\n"
     + "\",grant,person,Bo,pay,,\r\n"
@@ -28,19 +29,17 @@ test "ditto marks in the first column are refused" with scenarios {
 }
 
 test "a ditto mark in the header is refused" with scenarios {
-  text = "kind,subject_type,subject,target,from,until,\"\n"
-    + "deny,person,Ann,pay,,,\"\n"
-    + "grant,person,Ann,pay,,,ok\n"
+  text = "{bare_header},\"\ndeny,person,Ann,pay,,,\"\ngrant,person,Ann,pay,,,ok\n"
   expect run_on_text(text) == bad_line(1, stray_quote)
 }
 
 test "ditto marks in two columns can't turn a denial into headings" with scenarios {
-  text = "note,kind,subject_type,subject,target,from,until,\"\n\",deny,person,Ann,pay,,,\n"
+  text = "note,{bare_header},\"\n\",deny,person,Ann,pay,,,\n"
   expect run_on_text(text) == bad_line(1, stray_quote)
 }
 
 test "ditto marks in four columns can't hide a denial in a cell of one line" with scenarios {
-  text = "a,b,kind,subject_type,subject,target,from,until,c,d\n"
+  text = "a,b,{bare_header},c,d\n"
     + "\",,deny,person,Ann,pay,,,\",\"\n"
     + ",\",grant,person,Ann,pay,,,,\n"
   expect run_on_text(text) == bad_line(2, stray_quote)

@@ -1,10 +1,10 @@
 // Remarks, and the lines that start with # and are rows.
 import server/scenarios
 import ../answers { Asked }
+import ../csv_text { bare_header, header, noted_header }
 import ../exports { Entry, Style, export }
 import ../main {
-  answer, bad_kind, bad_line, header, hint, noted_header, run_on, run_on_text, time_rule, with_tool,
-  wrong_width,
+  answer, bad_kind, bad_line, hint, run_on, run_on_text, time_rule, with_tool, wrong_width,
 }
 
 const no_kind_column = "the header has no 'kind' column"
@@ -130,7 +130,7 @@ test "an indented # starts no remark" with scenarios {
 
 test "a header may start with #" with scenarios {
   text = "# Offices: Leeds, York, Hull, Bath\r\n"
-    + "#,kind,subject_type,subject,target,from,until\r\n"
+    + "#,{bare_header}\r\n"
     + "# Rules,,,,,,\r\n"
     + "#1,grant,person,Ann,pay,,\r\n"
     + "2,deny,person,Ann,pay,2024-06-01,\r\n"
@@ -199,7 +199,7 @@ test "a spreadsheet's error in place of a kind is refused" with scenarios {
 
 test "a lone CR can't hide a denial in a remark above the header" with scenarios {
   text =
-    "# Leavers\r{header.trim()}\rdeny,person,Ann,pay,,\r# Grants\n{header}grant,person,Ann,pay,,\n"
+    "# Leavers\r{bare_header}\rdeny,person,Ann,pay,,\r# Grants\n{header}grant,person,Ann,pay,,\n"
   expect run_on_text(text) == bad_line(1, "a CR isn't followed by an LF" + hint)
 }
 

@@ -1,8 +1,9 @@
 // The full report, on fixed files and beside the model's.
 import server/scenarios { CommandResult, run_command, write_file }
 import ../audit { expect_true_chains }
+import ../csv_text { file_of, header }
 import ../exports { Entry, Style, export }
-import ../main { answer, csv_line, header, headings, run_on, run_on_text, with_tool }
+import ../main { answer, headings, run_on, run_on_text, with_tool }
 import ../model { Draft, report_headings }
 
 test "people and roles are sorted, and quotes in a name are doubled" with scenarios {
@@ -93,7 +94,7 @@ test "a file that's named twice has its rules listed twice" with scenarios {
 
 test "the printed intervals are the model's" (drafts: List<Draft>) with scenarios {
   facts = drafts.map(draft => draft.fact())
-  outcome = run_on_text(header + facts.map(csv_line).join(""))
+  outcome = run_on_text(file_of(facts))
   expect outcome.exit_code == 0
   expect headings(outcome.stdout) == report_headings(facts)
 }

@@ -1,7 +1,8 @@
 // Warnings, beside the report that they leave as it is.
 import server/scenarios { CommandResult, run_command, write_file }
+import ../csv_text { header }
 import ../exports { Entry, Style, export }
-import ../main { example_report, header, headings, run_on, run_on_text, with_tool }
+import ../main { example_report, headings, run_on, run_on_text, with_tool }
 import ../model { membership_warnings }
 
 test "a warning doesn't stop the report" with scenarios {
