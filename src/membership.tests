@@ -39,7 +39,7 @@ test "a circle doesn't keep a membership going" {
   ]) == ["a 3..5 by [1]", "b 3..5 by [1, 3]"]
 }
 
-test "a group or a role with the same name is something else" {
+test "a group or a role with a person's or a group's name gives no membership" {
   expect stays_of_ann([
     fact(:member, :group("ann"), "a", 0, 9),
     fact(:grant, :person("ann"), "a", 0, 9),

@@ -203,7 +203,7 @@ test "ditto marks that join a blank row, the header and a record are refused" {
   expect stray_quote_in(text) == 1
 }
 
-test "a remark between those ditto marks doesn't pass for the header" {
+test "a remark between ditto marks above the header doesn't pass for the header" {
   remark = each("# Exported", "#,{bare_header}")
   text = "\",\n{remark}\n\",{bare_header},\"\n\",deny,person,Ann,pay,,,\n"
   expect stray_quote_in(text) == 1

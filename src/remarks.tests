@@ -15,7 +15,7 @@ test "a # is ordinary text unless it starts its line" {
   expect lines_of_records("\"#\",{header}\"#1\",deny,person,#Ann,#pay,,") == [2]
 }
 
-test "the lines of a quoted note belong to that note" {
+test "a line of a quoted note is never a remark" {
   note = each("\"a\n#b\"", "\"5\"\" wide\n#b\n#\"\"c\"", "\"\r\n#\"")
   expect lines_of_records("#\"\n{bare_header},n\ndeny,person,Ann,pay,,,{note}\n#\"") == [3]
   expect lines_of_records(
@@ -45,7 +45,7 @@ test "a record whose first cell starts with # is still read" {
   expect lines_of_records("{above}{rows}\n# End") == [3]
 }
 
-test "such a record stops the run if it has a mistake" {
+test "a record whose first cell starts with # stops the run if it has a mistake" {
   row = each(
     "#1,,denny,person,Ann,pay,,,",
     "#1,,deny,user,Ann,pay,,,",
@@ -81,7 +81,7 @@ test "free text is a remark whatever the first column is" {
   expect lines_of_records("note,{header}{remark}\n\"a\",deny,person,Ann,pay,,\n{remark}") == [3]
 }
 
-test "a line with few commas is still a row if it looks like a record" {
+test "a line that starts with # and has few commas is still a row if it looks like a record" {
   row = each("#1,deny,person", "#1,deny,person,Ann", "# Leave\rx,deny,person")
   expect lines_of_records("ticket,{header}{row}\n") fails BadLine { line: 2, .. }
 }
@@ -161,7 +161,7 @@ test "a valid record is never a remark, wherever it stands" (layout: Layout) {
   }
 }
 
-test "nor is a record of one line that lacks a cell, or has a wrong one" (layout: Layout) {
+test "a one-line record that lacks a cell, or has a wrong one, is never a remark" (layout: Layout) {
   cells = layout.denial().map(cell => cell.replace("\n", " "))
   for at in 0..cells.size {
     expect_hash_is_letter(layout, cells[..at] + cells[at + 1..])
@@ -171,7 +171,7 @@ test "nor is a record of one line that lacks a cell, or has a wrong one" (layout
   }
 }
 
-test "nor is a header" (layout: Layout) {
+test "a header that starts with # is never a remark" (layout: Layout) {
   expect layout.reading([["#"] + layout.headings(), ["#1"] + layout.denial()]) == :records([2])
 }
 
@@ -184,7 +184,7 @@ table Piece | written: Str {
   kind      | "deny"
 }
 
-test "other text is a remark if it has three commas at most, or only commas after its first" (
+test "free text is a remark if it has three commas at most, or only commas after its first" (
   layout: Layout,
   first: Piece,
   rest: List<Piece>,

@@ -243,7 +243,7 @@ test "the letters i stay alike under an accent, but the accent still counts" {
   expect warnings_about(["z", "\u{17c}", "i", "\u{ed}", "iz", "i\u{17c}"]).is_empty()
 }
 
-test "a name is set beside the first that differs only in the commoner ways, if there is one" {
+test "a warning names the first close look-alike, or else the first rough one" {
   (far, near, name) = each(("Yılmaz", "YILMAZ", "Yilmaz"), ("İpek", "IPEK", "ipek"))
   expect warnings_about([far, near, name]) == [
     "test:2: warning: role \"{near}\" is not the same as \"{far}\"",

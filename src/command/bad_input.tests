@@ -22,27 +22,27 @@ test "a mistake in any file means that there's no report" with scenarios {
 const name_rule = "must be a name, on one line and without control characters"
 
 // Each mistake replaces a row's cells from `column` on. A bar separates the cells.
-table Mistake  | column: Size | cells: Str {
-  no_kind      | 0            | ""
-  comment      | 0            | " #deny"
-  subject_type | 1            | "people"
-  no_subject   | 2            | " "
-  escape       | 3            | "a\u{1b}[2J"
-  no_offset    | 4            | "2024-01-01T10:00:00"
-  fraction     | 5            | "2025-01-01T10:00:00.0000000001Z"
-  no_time      | 4            | "2024-01-01|2024-01-01T01:00:00+01:00"
-  extra_cell   | 2            | "Lee, Ann"
+table Mistake      | column: Size | cells: Str {
+  no_kind          | 0            | ""
+  indented_hash    | 0            | " #deny"
+  bad_subject_type | 1            | "people"
+  no_subject       | 2            | " "
+  escape           | 3            | "a\u{1b}[2J"
+  no_offset        | 4            | "2024-01-01T10:00:00"
+  fraction         | 5            | "2025-01-01T10:00:00.0000000001Z"
+  empty_span       | 4            | "2024-01-01|2024-01-01T01:00:00+01:00"
+  extra_cell       | 2            | "Lee, Ann"
 }
 
 fn Mistake.message(self) -> Text {
   match self {
-    :no_kind | :comment => bad_kind
-    :subject_type => "'subject_type' must be person or group"
+    :no_kind | :indented_hash => bad_kind
+    :bad_subject_type => "'subject_type' must be person or group"
     :no_subject => "'subject' {name_rule}"
     :escape => "'target' {name_rule}"
     :no_offset => "'from' {time_rule}"
     :fraction => "'until' {time_rule}"
-    :no_time => "'until' must be later than 'from', since a span excludes its end"
+    :empty_span => "'until' must be later than 'from', since a span excludes its end"
     :extra_cell => wrong_width
   }
 }
