@@ -1,15 +1,14 @@
 // Reads records from CSV. README.md describes the layout.
 import csv
-import unicode
-import ./instants
 import ./layout {
   Row, Sheet, are_headings_of, are_records_in, are_records_in_csv, are_records_of, filled,
   have_cells, heading_in, says, table_in,
 }
 import ./quotes { count_joined_records, rows_as_typed, swallows_record }
-import ./records { Kind, Origin, Record, Subject }
+import ./records { Origin, Record, Subject }
 import ./remarks { has_too_many_commas, without_remarks }
 import ./spans { Instant, Span, open_end, open_start }
+import ./values { kind_in, name_in, subject_type_in, text_in, time_forms, time_in, word_in }
 
 // Other columns are ignored. None of these is optional, or a misspelled heading would quietly make
 // every record open-ended.
@@ -45,8 +44,7 @@ pub fn Problem.message(self) -> Text {
     :bad_kind => "'kind' must be member, grant or deny"
     :bad_subject_type => "'subject_type' must be person or group"
     :bad_name(column) => "'{column}' must be a name, on one line and without control characters"
-    :bad_time(column) => "'{column}' must be blank, a date such as 2024-03-31, "
-      + "or a time in whole seconds such as 2024-03-31T09:30:00Z"
+    :bad_time(column) => "'{column}' must be blank, {time_forms}"
     :empty_span => "'until' must be later than 'from', since a span excludes its end"
   }
 }
@@ -144,7 +142,7 @@ fn parse_header(header: [Text]) -> List<Text> {
     header.map(cell => heading_in(cell)).count(heading => heading == column.name) == 1
   }
 
-  headings = header.map(cell => unicode.trim(cell).lower_ascii())
+  headings = header.map(cell => word_in(cell))
   for column in Column.all {
     times = headings.count(heading => heading == column.name)
     if times == 0 { fail Problem.missing_column(column.name) }
@@ -172,11 +170,11 @@ fn parse_record(cells: Cells, origin: Origin) -> Record {
     every record: Record { not says(cells.headings, cells.row, record) }
   }
 
-  kind = Kind.from_name(cells.get(:kind).lower_ascii()) else fail Problem.bad_kind
-  subject: Subject = match cells.get(:subject_type).lower_ascii() {
-    "person" => :person(parse_name(cells, :subject))
-    "group" => :group(parse_name(cells, :subject))
-    else => fail Problem.bad_subject_type
+  kind = kind_in(cells.get(:kind)) else fail Problem.bad_kind
+  subject_type = subject_type_in(cells.get(:subject_type)) else fail Problem.bad_subject_type
+  subject: Subject = match subject_type {
+    :person => :person(parse_name(cells, :subject))
+    :group => :group(parse_name(cells, :subject))
   }
 
   target = parse_name(cells, :target)
@@ -189,22 +187,23 @@ fn parse_record(cells: Cells, origin: Origin) -> Record {
 
 // A name with a line break or an escape in it could forge lines of the report.
 fn parse_name(cells: Cells, column: Column) -> Text {
-  name = cells.get(column)
-  if name.is_empty() or name.chars.any(char => char.is_unsafe_to_print()) {
+  cell = cells.get(column)
+  text = text_in(cell)
+  if text.is_empty() or text.chars.any(char => char.is_unsafe_to_print()) {
     fail Problem.bad_name(column.name)
   }
 
-  unicode.nfc(name)
+  name_in(cell)
 }
 
 fn parse_time(cells: Cells, column: Column, if_blank: Instant) -> Instant {
-  text = cells.get(column)
-  if text.is_empty() { return if_blank }
-  instants.parse(text) else fail Problem.bad_time(column.name)
+  cell = cells.get(column)
+  if text_in(cell).is_empty() { return if_blank }
+  time_in(cell) else fail Problem.bad_time(column.name)
 }
 
 fn Cells.get(self, column: Column) -> Str {
   at = @headings.find_where(heading => heading == column.name)
     else panic("the header was checked for every column")
-  unicode.trim(@row[at])
+  @row[at]
 }

@@ -2,14 +2,13 @@
 import cli
 import io
 import system
-import unicode
 import ./input
-import ./instants
 import ./layout { are_records_in }
 import ./question { Question }
 import ./records { Directory, Origin, Record }
 import ./report
 import ./spans { Instant, Span, open_end, open_start }
+import ./values { name_in, time_forms, time_in }
 import ./warnings
 
 // Prints when each person held each role, and the chains of records behind that.
@@ -56,8 +55,8 @@ fn parse_question(options: Options) -> Question {
       and options.roles.is_empty()
       and options.conflicts.is_empty())
 
-  start = parse_time("--from", options.from, if_absent: open_start)
-  end = parse_time("--until", options.until, if_absent: open_end)
+  start = parse_bound("--from", options.from, if_absent: open_start)
+  end = parse_bound("--until", options.until, if_absent: open_end)
   if start >= end {
     fail Failure.bad_question("--until must be later than --from, since a period excludes its end")
   }
@@ -68,12 +67,12 @@ fn parse_question(options: Options) -> Question {
 
   var question = Question {
     window: Span { start, end },
-    people: Set.of(options.people.map(person => parse_name(person.text()))),
-    roles: Set.of(options.roles.map(role => parse_name(role.text()))),
+    people: Set.of(options.people.map(person => name_in(person.text()))),
+    roles: Set.of(options.roles.map(role => name_in(role.text()))),
   }
 
   for pair in options.conflicts {
-    (one, other) = (parse_name(pair.0), parse_name(pair.1))
+    (one, other) = (name_in(pair.0), name_in(pair.1))
     if one == other {
       fail Failure.bad_question("--conflict needs two different roles")
     }
@@ -84,15 +83,9 @@ fn parse_question(options: Options) -> Question {
   question
 }
 
-// A name that a record would be refused for is let through, since no record will name it.
-fn parse_name(text: Str) -> Text { unicode.nfc(unicode.trim(text)) }
-
-fn parse_time(option: Str, given: Text?, if_absent: Instant) -> Instant {
+fn parse_bound(option: Str, given: Text?, if_absent: Instant) -> Instant {
   text = given else return if_absent
-  instants.parse(unicode.trim(text)) else fail Failure.bad_question(
-    "{option} must be a date such as 2024-03-31, "
-      + "or a time in whole seconds such as 2024-03-31T09:30:00Z"
-  )
+  time_in(text) else fail Failure.bad_question("{option} must be {time_forms}")
 }
 
 fn read_records(file: cli.File) -> List<Record> {

@@ -1,8 +1,7 @@
 // Looks for records that stray quotes have swallowed. A ditto mark in the notes of two rows is
 // valid CSV, and makes one cell of all that's between them. Either its kind or its subject type
 // betrays a record, since the other may be mistyped.
-import unicode
-import ./records { Kind }
+import ./values { is_kind, is_subject_type }
 
 const line_breaks = ascii_set("\r\n")
 const cuts = ascii_set(",\r\n")
@@ -54,13 +53,4 @@ fn has_line_break(text: Str) -> Bool { text.bytes.find_in(line_breaks) is not no
 
 fn has_keyword(text: Str) -> Bool {
   text.split_in(cuts).any(piece => is_kind(piece) or is_subject_type(piece))
-}
-
-// These two have to take every spelling that their columns do.
-pub fn is_kind(piece: Str) -> Bool {
-  Kind.from_name(unicode.trim(piece).lower_ascii()) is not none
-}
-
-pub fn is_subject_type(piece: Str) -> Bool {
-  unicode.trim(piece).lower_ascii() is "person" | "group"
 }

@@ -1,6 +1,7 @@
 // Files with stray quotes in their notes, and files with real notes of several lines.
 import ./csv_text { LineEnd, Note, bare_header, columns, csv_line, denial, header }
 import ./input { BadLine, parse_records }
+import ./records { Kind }
 
 type Position = Int where 0 <= it <= 6
 

@@ -1,13 +1,12 @@
 // Takes the remarks out of a file, before it's read as CSV. A row can start with # too, as with a
 // ticket number or a spreadsheet's #N/A. That isn't free text, and could be a denial.
 import csv
-import unicode
 import ./layout {
   are_headings_of, are_kept, could_be_damaged_record, lacks_only_remarks, quotes_in, says,
   starts_with_record, text_from,
 }
-import ./quotes { is_kind, is_subject_type }
 import ./records { Record }
+import ./values { is_kind, is_subject_type, word_in }
 
 const byte_order_mark = "\u{feff}"
 
@@ -142,5 +141,3 @@ fn first_row(text: Str) -> List<Text> {
 fn cells_ignoring_quotes(line: Str) -> List<Text> {
   line.split(',').map(cell => cell.replace("\"", ""))
 }
-
-fn word_in(cell: Str) -> Text { unicode.trim(cell).lower_ascii() }
