@@ -86,6 +86,15 @@ test "a line that starts with # and has few commas is still a row if it looks li
   expect lines_of_records("ticket,{header}{row}\n") fails BadLine { line: 2, .. }
 }
 
+test "a broken record with few commas is a row, by each sign that betrays one" {
+  text = each(
+    "ticket,a,{header}#1,\"see\n#2\",denny,person,Ann,pay,,",
+    "ticket,{header}#1,\"deny,person\"",
+    "ticket,a,b,{header}#2\",deny,person",
+  )
+  expect lines_of_records(text) fails BadLine { line: 2, .. }
+}
+
 test "a record above the header is refused, even if each of its lines could be a remark" {
   text = "#ops,deny,group,\"see\n#2\",pay,,\nsubject,kind,subject_type,note,target,from,until\n"
   expect lines_of_records(text) fails BadLine { line: 1, .. }
