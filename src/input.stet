@@ -4,15 +4,21 @@ import ./layout {
   Row, Sheet, are_headings_of, are_records_in, are_records_in_csv, are_records_of, filled,
   have_cells, heading_in, says, table_in,
 }
-import ./quotes { count_joined_records, rows_as_typed, swallows_record }
+import ./quotes { hides_record, rows_as_typed }
 import ./records { Origin, Record, Subject }
 import ./remarks { has_too_many_commas, without_remarks }
 import ./spans { Instant, Span, open_end, open_start }
 import ./values { kind_in, name_in, subject_type_in, text_in, time_forms, time_in, word_in }
 
+part input_proofs
+
 // Other columns are ignored. None of these is optional, or a misspelled heading would quietly make
 // every record open-ended.
 type Column = kind | subject_type | subject | target | from | until
+
+// The name of each column. `typed_headings` is only for the search for stray quotes, which takes
+// the header's ditto marks as plain text.
+data Header { headings: List<Text>, typed_headings: List<Text> }
 
 // A row, and the heading above each of its cells.
 data Cells { headings: [Text], row: [Text] }
@@ -60,81 +66,85 @@ fn parse_rows(file: Str, text: Str) -> List<Record> {
   claim if succeeds { are_records_in_csv(result, file, text) }
 
   // A `named_reader` would take a blank row for the header, and refuse other columns that repeat.
-  var reader = csv.reader(text, ',')
-
-  // The proof keeps the rows that have been read so far, and sets them beside the whole table.
-  spec whole = table_in(text)
-  spec var rows: List<Row> = []
-  loop {
-    invariant is_reading(reader, rows, whole) and filled(rows).size == 0
-
-    if not next_row(edit reader) {
-      fail BadLine { line: reader.line, problem: :missing_column("kind") }
-    }
-
-    spec rows = rows + [Row { cells: reader.row }]
-    if not is_blank(reader.row) { break }
-  }
-
-  spec header = Row { cells: reader.row }
-  typed_headings = headings_as_typed(reader.row)
-  if swallows_record(reader.row) or count_joined_records(reader.row, typed_headings) > 0 {
-    fail BadLine { line: reader.line, problem: :stray_quote }
-  }
-
-  headings = parse_header(reader.row) catch problem { fail BadLine { line: reader.line, problem } }
-
-  var records = List<Record>()
-  while next_row(edit reader) {
-    invariant is_reading(reader, rows, whole)
-
-    // The first row that isn't blank is the header, and each later one has given a record.
-    invariant filled(rows).size > 0 and filled(rows)[0] == header
-    invariant are_records_of(records, file, headings, filled(rows)[1..])
-
-    spec rows = rows + [Row { cells: reader.row }]
-    if swallows_record(reader.row) or count_joined_records(reader.row, typed_headings) > 1 {
-      fail BadLine { line: reader.line, problem: :stray_quote }
-    }
-
-    if reader.row.size != headings.size {
-      fail BadLine { line: reader.line, problem: :bad_csv(:wrong_cell_count) }
-    }
-
-    if is_blank(reader.row) { continue }
-    origin = Origin { file, line: reader.line }
-    record = parse_record(Cells { headings, row: reader.row }, origin) catch problem {
-      fail BadLine { line: reader.line, problem }
-    }
-
-    records.push(record)
-  }
-
-  prove Sheet { headings: Row { cells: headings }, rows }.gives(records, file, text)
+  var rows = Rows { reader: csv.reader(text, ','), text: proof_only(text) }
+  header = read_header(edit rows)
+  records = read_body(edit rows, header, file)
+  prove Sheet { headings: Row { cells: header.headings }, rows: rows.done }.gives(
+    records, file, text,
+  )
   records
 }
 
-// Blames broken CSV on the line where its row begins, though the fault may be on a later one.
-fn next_row(edit reader: csv.Reader) -> Bool {
-  reader.next() catch e {
-    fail BadLine { line: reader.line, problem: :bad_csv(e.kind) }
+// The header is the first row that isn't blank.
+fn read_header(edit rows: Rows) -> Header {
+  proved require rows.is_in_step() and rows.done.size == 0
+  claim if succeeds { rows.is_in_step() and rows.text == old rows.text }
+  claim if succeeds {
+    filled(rows.done) is [first] and are_headings_of(result.headings, first.cells)
   }
+
+  while rows.next() {
+    invariant rows.is_in_step() and rows.text == old rows.text and filled(rows.done).size == 0
+
+    if is_blank(rows.reader.row) { continue }
+    return parse_header(rows.reader.row) catch problem { fail rows.bad_line(problem) }
+  }
+
+  fail rows.bad_line(:missing_column("kind"))
 }
 
-// Says that the table is these rows, and then the ones that the reader has yet to read.
-spec fn is_reading(reader: csv.Reader, rows: [Row], table: [List<List<u8>>]) -> Bool {
-  reader.separator_byte() == ','
-    and not reader.is_exact()
-    and rows.size <= table.size
-    and have_cells(rows, table[..rows.size])
-    and table[rows.size..] == csv.table_of(reader.remaining(), ',')
+// Each row below the header gives a record, unless it's blank.
+fn read_body(edit rows: Rows, header: Header, file: Str) -> List<Record> {
+  proved require rows.is_in_step() and filled(rows.done).size == 1
+  claim if succeeds { have_cells(rows.done, table_in(old rows.text)) }
+  claim if succeeds {
+    are_records_below(result, file, header, filled(old rows.done)[0], rows.done)
+  }
+
+  var records = List<Record>()
+  while rows.next() {
+    invariant rows.is_in_step() and rows.text == old rows.text
+    invariant are_records_below(records, file, header, filled(old rows.done)[0], rows.done)
+
+    origin = Origin { file, line: rows.reader.line }
+    found = parse_row(rows.reader.row, header, origin) catch problem { fail rows.bad_line(problem) }
+    if take found is some(record) { records.push(record) }
+  }
+
+  records
 }
+
+// A reader of CSV. Only the proof has its text, and the rows that are done.
+type Rows { reader: csv.Reader, text: ProofOnly<Text>, done: ProofOnly<List<Row>> = proof_only([]) }
+
+// Moves on to the next row, or returns false if there is none.
+fn Rows.next(edit self) -> Bool {
+  proved require @is_in_step()
+  claim if succeeds { @is_in_step() and @text == old @text }
+  claim if succeeds and result { @done == old @done + [Row { cells: @reader.row }] }
+  claim if succeeds and not result { @done == old @done and have_cells(@done, table_in(@text)) }
+
+  has_row = @reader.next() catch e { fail @bad_line(:bad_csv(e.kind)) }
+  if has_row { @done = proof_only(@done + [Row { cells: @reader.row }]) }
+  has_row
+}
+
+// Blames the line where the current row begins, though broken CSV may be on a later one.
+fn Rows.bad_line(self, take problem: Problem) -> BadLine { BadLine { line: @reader.line, problem } }
 
 // This is how a spreadsheet writes an empty row.
 fn is_blank(row: [Text]) -> Bool { row.all(cell => cell.is_blank()) }
 
+fn parse_header(row: [Text]) -> Header {
+  claim if succeeds { are_headings_of(result.headings, row) }
+
+  typed_headings = headings_as_typed(row)
+  if hides_record(row, typed_headings, own_records: 0) { fail Problem.stray_quote }
+  Header { headings: parse_headings(row), typed_headings }
+}
+
 // Returns the name of each column.
-fn parse_header(header: [Text]) -> List<Text> {
+fn parse_headings(header: [Text]) -> List<Text> {
   claim if succeeds { are_headings_of(result, header) }
 
   // A header is accepted exactly when it has each of the six columns once, whatever else it has.
@@ -157,7 +167,15 @@ fn parse_header(header: [Text]) -> List<Text> {
 fn headings_as_typed(header: [Text]) -> List<Text> {
   rows = rows_as_typed(header)
   first = rows.first_where(row => not is_blank(row)) else return []
-  parse_header(first) catch _ { [] }
+  parse_headings(first) catch _ { [] }
+}
+
+// Returns none for a blank row.
+fn parse_row(row: [Text], header: Header, origin: Origin) -> Record? {
+  if hides_record(row, header.typed_headings, own_records: 1) { fail Problem.stray_quote }
+  if row.size != header.headings.size { fail Problem.bad_csv(:wrong_cell_count) }
+  if is_blank(row) { return none }
+  parse_record(Cells { headings: header.headings, row }, origin)
 }
 
 fn parse_record(cells: Cells, origin: Origin) -> Record {

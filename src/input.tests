@@ -1,4 +1,5 @@
 import ./csv_text { columns, csv_line, header, in_quotes }
+import ./quotes { swallows_record }
 
 test "each kind of record is read, with its line" {
   records = parse_records(
