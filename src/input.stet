@@ -33,12 +33,12 @@ pub type Problem =
   | bad_time(column: Text)
   | empty_span
 
-pub data BadLine { line: Int, problem: Problem }
+// A line with `has_too_many_commas` starts with #, so its writer may have meant it as a remark.
+pub data BadLine { line: Int, problem: Problem, has_too_many_commas: Bool = false }
 
-// `text` is the file that has the line.
-pub fn BadLine.message(self, text: Str) -> Text {
-  if not has_too_many_commas(text, @line) { return @problem.message() }
-  "{@problem.message()} (a remark may have three commas at most)"
+pub fn BadLine.message(self) -> Text {
+  hint = if @has_too_many_commas { " (a remark may have three commas at most)" } else { "" }
+  @problem.message() + hint
 }
 
 pub fn Problem.message(self) -> Text {
@@ -59,7 +59,9 @@ pub fn Problem.message(self) -> Text {
 pub fn parse_records(file: Str, text: Str) -> List<Record> {
   claim if succeeds { are_records_in(result, file, text) }
 
-  parse_rows(file, without_remarks(text))
+  parse_rows(file, without_remarks(text)) catch bad {
+    fail BadLine { ..bad, has_too_many_commas: has_too_many_commas(text, bad.line) }
+  }
 }
 
 fn parse_rows(file: Str, text: Str) -> List<Record> {

@@ -55,15 +55,17 @@ test "a row that can't be understood is refused, with its line" {
 
 test "the header has to name each column once" {
   expect parse_records("in.csv", header).is_empty()
-  expect parse_records("in.csv", "") fails BadLine { line: 1, problem: :missing_column("kind") }
+  expect parse_records("in.csv", "") fails BadLine { line: 1, problem: :missing_column("kind"), .. }
   expect parse_records("in.csv", "kind,subject_type,subject,target,from,to") fails BadLine {
     line: 1,
     problem: :missing_column("until"),
+    ..,
   }
 
   expect parse_records("in.csv", "Until,{header}") fails BadLine {
     line: 1,
     problem: :bad_csv(:duplicate_column),
+    ..,
   }
 }
 
@@ -146,6 +148,7 @@ test "a column that matters can't be given twice, however it's spelled" {
   expect parse_records("in.csv", "\n{again},{header}") fails BadLine {
     line: 2,
     problem: :bad_csv(:duplicate_column),
+    ..,
   }
 }
 
@@ -155,5 +158,6 @@ test "broken CSV is reported at the line where its row begins" {
   expect parse_records("in.csv", "#\n\n\"a\nb\",5\",{header}") fails BadLine {
     line: 3,
     problem: :bad_csv(:bare_quote),
+    ..,
   }
 }

@@ -98,7 +98,7 @@ fn read_records(file: cli.File) -> List<Record> {
   text = io.read_text(file.path()) catch e { fail Failure.read_failed("{e}") }
   input.parse_records(file.text(), text) catch e {
     place = report.describe_origin(Origin { file: file.text(), line: e.line })
-    fail Failure.bad_record("{place}: {e.message(text)}")
+    fail Failure.bad_record("{place}: {e.message()}")
   }
 }
 

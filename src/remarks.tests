@@ -1,5 +1,5 @@
 import ./csv_text { LineEnd, Note, bare_header, columns, csv_line, denial, header }
-import ./input { BadLine, parse_records }
+import ./input { BadLine, Problem, parse_records }
 
 fn lines_of_records(text: Str) -> List<Int> {
   parse_records("in.csv", text).map(record => record.origin.line)
@@ -10,6 +10,7 @@ test "a # is ordinary text unless it starts its line" {
   expect lines_of_records("{header}{start}# Rules\n") fails BadLine {
     line: 2,
     problem: :bad_csv(:wrong_cell_count),
+    ..,
   }
 
   expect lines_of_records("\"#\",{header}\"#1\",deny,person,#Ann,#pay,,") == [2]
@@ -20,7 +21,7 @@ test "a line of a quoted note is never a remark" {
   expect lines_of_records("#\"\n{bare_header},n\ndeny,person,Ann,pay,,,{note}\n#\"") == [3]
   expect lines_of_records(
     "{bare_header},n\ndeny,person,Ann,pay,,,\"a\n# b, deny\n\""
-  ) fails BadLine { line: 2, problem: :stray_quote }
+  ) fails BadLine { line: 2, problem: :stray_quote, .. }
 }
 
 test "a # in front of a record is refused, if no record could start that way" {
@@ -65,6 +66,7 @@ test "a stray quote stops the run even if its record's first line passes for a r
   expect lines_of_records("ticket,a,{bare_header},b\n{row}\n") fails BadLine {
     line: 3,
     problem: :bad_csv(:bare_quote),
+    ..,
   }
 }
 
@@ -105,14 +107,15 @@ test "a lone CR can't hide a record in a remark" {
   expect lines_of_records("{header}# Leave\r{record}\n") fails BadLine {
     line: 2,
     problem: :bad_csv(:bare_cr),
+    ..,
   }
 }
 
-// What a file gives, apart from the names in it.
-type Reading = records(List<Int>) | refused(BadLine)
+// What a file gives, apart from the names in it and the hint about commas.
+type Reading = records(List<Int>) | refused(line: Int, problem: Problem)
 
 fn reading_of(text: Str) -> Reading {
-  :records(lines_of_records(text) catch e { return :refused(e) })
+  :records(lines_of_records(text) catch e { return :refused(e.line, e.problem) })
 }
 
 type Position = Int where 0 <= it < 8
@@ -203,6 +206,6 @@ test "free text is a remark if it has three commas at most, or only commas after
   if rest.size <= 3 or rest.all(piece => piece == :nothing) {
     expect reading == :records([4])
   } else {
-    expect reading is :refused(BadLine { line: 1, .. })
+    expect reading is :refused(1, _)
   }
 }
