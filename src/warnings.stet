@@ -1,9 +1,7 @@
 // Looks for misspelled names. A denial with one would quietly miss the people it was meant for.
-import unicode
+import ./likeness { Likeness, folded, is_hard_to_see, key_of }
 import ./records { Origin, Record, Subject }
 import ./report { describe_origin, quoted }
-
-const dot_above = '\u{307}'
 
 type Sort = person | group | role
 data Name { sort: Sort, text: Text }
@@ -13,69 +11,29 @@ pub fn find_warnings(records: [Record]) -> List<Text> {
 }
 
 // Warns once for each name that looks like an earlier one, but isn't the same. The warning gives
-// the first close likeness, or else the first rough one.
+// the first close look-alike, or else the first rough one.
 fn look_alikes(records: [Record]) -> List<Text> {
   var warnings = List<Text>(), seen = Set<Name>()
-  var first_close = Map<Name, Text>(), first_rough = Map<Name, Text>()
+  var first_with_key = Map<(Sort, Likeness, Text), Text>()
   for record in records {
     for name in [subject_name(record.subject), target_name(record)] {
       if seen.has(name) { continue }
       seen.add(name)
-      key = Name { sort: name.sort, text: appearance(name.text) }
-      close = first_close.get_or_insert(key, name.text)
-      rough = first_rough.get_or_insert(Name { ..key, text: roughened(key.text) }, name.text)
-      first = if close != name.text { close } else { rough }
-      if first != name.text {
-        warnings.push(
-          warning(record.origin, "{describe(name)} is not the same as {spelled_out(first)}")
-        )
+      folded_name = folded(name.text)
+      var closest: Text? = none
+      for likeness in Likeness.all {
+        key = (name.sort, likeness, key_of(folded_name, likeness))
+        first = first_with_key.get_or_insert(key, name.text)
+        if closest is none and first != name.text { closest = first }
       }
+
+      other = closest else continue
+      message = "{describe(name)} is not the same as {spelled_out(other)}"
+      warnings.push(warning(record.origin, message))
     }
   }
 
   warnings
-}
-
-// Returns a key that ignores case, invisible characters, and the style of spaces, dashes and
-// curly quotes.
-fn appearance(name: Str) -> Text {
-  var plain = ""
-  for char in name.chars {
-    if not unicode.is_default_ignorable(char) { plain.push_char(plain_form(char)) }
-  }
-
-  unicode.name_key(unicode.words(plain).join(" "))
-}
-
-fn plain_form(char: Char) -> Char {
-  match char {
-    '\u{2018}' | '\u{2019}' => '\''
-    '\u{201c}' | '\u{201d}' => '"'
-    else => if unicode.category(char) == :dash_punctuation { '-' } else { char }
-  }
-}
-
-// Makes an `appearance` ignore rarer quotes, the minus and the dot on an i. This has to come after
-// case is folded, which turns İ into an i and a dot, and ŉ into an apostrophe and an n.
-fn roughened(key: Str) -> Text {
-  var rough = "", is_on_i = false
-  for char in unicode.nfd(key).chars {
-    if unicode.category(char) != :nonspacing_mark { is_on_i = char is 'i' | 'ı' }
-    if is_on_i and char == dot_above { continue }
-    rough.push_char(if char == 'ı' { 'i' } else { rough_form(char) })
-  }
-
-  rough
-}
-
-fn rough_form(char: Char) -> Char {
-  match char {
-    '\u{201a}' | '\u{201b}' | '\u{2039}' | '\u{203a}' | '\u{2bc}' | '\u{b4}' | '`' | '\u{ff07}' =>
-      '\''
-    '\u{201e}' | '\u{201f}' | '\u{ab}' | '\u{bb}' | '\u{ff02}' => '"'
-    '\u{2212}' => '-'
-    else => plain_form(char)
-  }
 }
 
 // Warns of each denial whose names the other records never put to use.
@@ -144,12 +102,11 @@ fn target_name(record: Record) -> Name {
 
 fn describe(name: Name) -> Text { "{name.sort.name} {spelled_out(name.text)}" }
 
-// Quotes a name, and gives the code of each character that can't be seen or passes for another.
+// Quotes a name, and gives the code of each character that's hard to see.
 fn spelled_out(name: Str) -> Text {
   var shown = ""
   for char in name.chars {
-    is_odd_space = char.is_space() and char != ' '
-    if is_odd_space or unicode.is_default_ignorable(char) or rough_form(char) != char {
+    if is_hard_to_see(char) {
       shown.add("<U+{Int(char).hex(4).upper_ascii()}>")
     } else {
       shown.push_char(char)

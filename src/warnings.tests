@@ -1,3 +1,4 @@
+import unicode
 import ./helpers { Fact, directory_of, fact }
 import ./model { Draft }
 
