@@ -173,16 +173,16 @@ fn headings_as_typed(header: [Text]) -> List<Text> {
 }
 
 // Returns none for a blank row.
-fn parse_row(row: [Text], header: Header, origin: Origin) -> Record? {
+fn parse_row(row: [Text], header: Header, take origin: Origin) -> Record? {
   if hides_record(row, header.typed_headings, own_records: 1) { fail Problem.stray_quote }
   if row.size != header.headings.size { fail Problem.bad_csv(:wrong_cell_count) }
   if is_blank(row) { return none }
   parse_record(Cells { headings: header.headings, row }, origin)
 }
 
-fn parse_record(cells: Cells, origin: Origin) -> Record {
+fn parse_record(cells: Cells, take origin: Origin) -> Record {
   claim if succeeds {
-    says(cells.headings, cells.row, result) and result.origin == origin
+    says(cells.headings, cells.row, result) and result.origin == old origin
   }
 
   // A row is only refused if it says no record at all.

@@ -9,6 +9,7 @@ const cuts = ascii_set(",\r\n")
 // `own_records` is how many the row is meant to hold: none if it's the header, and otherwise one.
 // Any more would be lost.
 pub fn hides_record(row: [Text], typed_headings: [Text], own_records: Int) -> Bool {
+  if not row.any(cell => has_line_break(cell)) { return false }
   swallows_record(row) or count_joined_records(row, typed_headings) > own_records
 }
 
@@ -20,7 +21,6 @@ pub fn swallows_record(row: [Text]) -> Bool {
 // Ditto marks in different columns can join rows with no keyword in the cell that joins them. This
 // counts the whole records in a row of several lines, if its ditto marks are taken as plain text.
 fn count_joined_records(row: [Text], headings: [Text]) -> Int {
-  if not row.any(cell => has_line_break(cell)) { return 0 }
   kind_at = headings.find("kind") else return 0
   type_at = headings.find("subject_type") else return 0
   rows_as_typed(row).count(cells => {
