@@ -11,6 +11,7 @@ pub type Likeness = close | rough
 // as codes: the reversed double quote U+201F, and the full-width one U+FF02.
 fn plain_form(char: Char, likeness: Likeness) -> Char {
   match (likeness, char) {
+    (_, 'a'..='z' | '0'..='9' | ' ') => char  // This arm is only for speed.
     (:rough, 'ı') => 'i'
     (_, '‘' | '’') => '\''
     (:rough, '‚' | '‛' | '‹' | '›' | 'ʼ' | '´' | '`' | '＇') => '\''
