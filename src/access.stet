@@ -42,15 +42,18 @@ fn Scope.overlaps(self, role: Str, span: Span) -> Bool {
   times.get(role) is some(time) and time.overlaps(span)
 }
 
+// Says that the grants and the denials are both real and complete, and that their chains are
+// shortest. That's all that the later steps need to know about the records.
+pub spec fn Access.has_right_reasons(self, records: [Record], person: Str, role: Str) -> Bool {
+  explains(records, person, :grant, role, @grants)
+    and explains(records, person, :deny, role, @denials)
+    and lists_shortest_chains(records, person, :grant, role, @grants)
+    and lists_shortest_chains(records, person, :deny, role, @denials)
+}
+
 // Says that each reason is a real chain throughout its span, and that while the role is granted,
 // there is a reason whenever any chain reaches the person.
-pub spec fn explains(
-  records: [Record],
-  person: Str,
-  kind: Kind,
-  role: Str,
-  reasons: [Reason],
-) -> Bool {
+spec fn explains(records: [Record], person: Str, kind: Kind, role: Str, reasons: [Reason]) -> Bool {
   (every reason in reasons { is_real(records, person, kind, role, reason) })
     and every instant: Int {
       if reaches(records, person, :grant, role, instant) {
@@ -123,16 +126,7 @@ pub fn roles_of(directory: Directory, person: Str) -> Map<Text, Access> {
         and reaches(directory.records, person, :deny, role, instant))
   }
 
-  claim every role, access in result {
-    explains(directory.records, person, :grant, role, access.grants)
-      and explains(directory.records, person, :deny, role, access.denials)
-  }
-
-  claim every role, access in result {
-    lists_shortest_chains(directory.records, person, :grant, role, access.grants)
-      and lists_shortest_chains(directory.records, person, :deny, role, access.denials)
-  }
-
+  claim every role, access in result { access.has_right_reasons(directory.records, person, role) }
   claim every _, access in result { access.grants.size > 0 }
 
   stays = find_stays(directory, person)

@@ -1,5 +1,5 @@
 // Finds when one person held two roles at once.
-import ./access { Access, explains, lists_shortest_chains, roles_of }
+import ./access { Access, roles_of }
 import ./history { RoleHistory, is_true, period_is_true }
 import ./meaning { reaches }
 import ./periods { are_held_during, are_in_order, held_periods, is_shown }

@@ -7,10 +7,7 @@ proof fn periods_are_held(
   time: Timeline,
   history: RoleHistory,
 ) {
-  require explains(records, person, :grant, history.role, access.grants)
-  require explains(records, person, :deny, history.role, access.denials)
-  require lists_shortest_chains(records, person, :grant, history.role, access.grants)
-  require lists_shortest_chains(records, person, :deny, history.role, access.denials)
+  require access.has_right_reasons(records, person, history.role)
   require are_held_during(history.periods, access, time)
   claim is_held_throughout(records, person, history)
   claim every instant: Int { is_shown(history.periods, instant) == time.has(instant) }

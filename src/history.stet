@@ -1,8 +1,6 @@
 // All that the report says about a person, before it's put into words. The claims here set it
 // directly beside the records.
-import ./access {
-  Access, Reason, covers, explains, is_real, lists_shortest_chains, roles_of, stand_in_for,
-}
+import ./access { Access, Reason, covers, is_real, lists_shortest_chains, roles_of, stand_in_for }
 import ./meaning { Chain, is_chain, reaches }
 import ./periods { Period, are_in_order, is_layout_of, is_shown, parts_in, periods_of }
 import ./question { Question }

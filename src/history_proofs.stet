@@ -7,10 +7,7 @@ proof fn layout_is_right(
   window: Span,
   history: RoleHistory,
 ) {
-  require explains(records, person, :grant, history.role, access.grants)
-  require explains(records, person, :deny, history.role, access.denials)
-  require lists_shortest_chains(records, person, :grant, history.role, access.grants)
-  require lists_shortest_chains(records, person, :deny, history.role, access.denials)
+  require access.has_right_reasons(records, person, history.role)
   require history.periods.size > 0, is_layout_of(history.periods, access, window)
   claim is_right(records, person, window, history)
 
@@ -26,10 +23,7 @@ pub proof fn period_is_true(
   access: Access,
   period: Period,
 ) {
-  require explains(records, person, :grant, role, access.grants)
-  require explains(records, person, :deny, role, access.denials)
-  require lists_shortest_chains(records, person, :grant, role, access.grants)
-  require lists_shortest_chains(records, person, :deny, role, access.denials)
+  require access.has_right_reasons(records, person, role)
   require period.is_from(access), period.is_explained()
   claim is_true(records, person, role, period)
 
