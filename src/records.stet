@@ -17,7 +17,7 @@ pub spec fn Record.matches(self, kind: Kind, subject: Subject, span: Span) -> Bo
   @kind == kind and @subject == subject and @span.overlaps(span)
 }
 
-// A record's position in `Directory.records`.
+// A record's position in `Directory.records`. So a lower id starts first, or else was read first.
 pub type RecordId = Size
 
 // Some of one subject's records of one kind, and a span that contains all of theirs. A search can
@@ -64,7 +64,9 @@ spec fn is_listed(batches: [Batch], id: Int, span: Span) -> Bool {
 pub fn Directory.new(take records: List<Record>) -> Directory {
   claim is_permutation(result.records, old records)
 
-  // In this order a batch's records lie close together, and timelines mostly grow at their end.
+  // This order shows in the report: `find` follows it, so it decides which of two equally short
+  // chains is shown. It helps speed too, since a batch's records lie close together, and timelines
+  // mostly grow at their end.
   records.sort_by(record => record.span.start)
 
   var by_subject = Map<Subject, List<Batch>>()
@@ -98,7 +100,7 @@ fn add_to_batches(edit batches: List<Batch>, records: [Record], id: RecordId) {
 }
 
 // Returns the records of this kind and subject that are in force at some time in the span, in
-// order of start. That decides which of two equally short chains is shown.
+// order of id.
 pub fn Directory.find(self, kind: Kind, subject: Subject, span: Span) -> List<RecordId> {
   claim every id in result {
     id < @records.size and @records[id].matches(kind, subject, span)
@@ -133,6 +135,8 @@ pub fn Directory.find(self, kind: Kind, subject: Subject, span: Span) -> List<Re
     }
   }
 
+  // A batch is in order of end. This restores the order of `Directory.new`, in which memberships
+  // are followed. The first chain to reach a group is the one that the report shows.
   found.sort()
   found
 }
