@@ -4,7 +4,7 @@ import io
 import system
 import ./input
 import ./layout { are_records_in }
-import ./question { Question }
+import ./question { Pairs, Question, Topic }
 import ./records { Directory, Origin, Record }
 import ./report
 import ./spans { Instant, Span, open_end, open_start }
@@ -61,27 +61,33 @@ fn parse_question(options: Options) -> Question {
     fail Failure.bad_question("--until must be later than --from, since a period excludes its end")
   }
 
-  if not options.conflicts.is_empty() and not options.roles.is_empty() {
+  Question {
+    window: Span { start, end },
+    people: names_in(options.people),
+    topic: parse_topic(options),
+  }
+}
+
+fn parse_topic(options: Options) -> Topic {
+  if options.conflicts.is_empty() { return :intervals(names_in(options.roles)) }
+  if not options.roles.is_empty() {
     fail Failure.bad_question("--conflict can't be combined with --role")
   }
 
-  var question = Question {
-    window: Span { start, end },
-    people: Set.of(options.people.map(person => name_in(person.text()))),
-    roles: Set.of(options.roles.map(role => name_in(role.text()))),
-  }
-
+  var pairs = Pairs()
   for pair in options.conflicts {
     (one, other) = (name_in(pair.0), name_in(pair.1))
     if one == other {
       fail Failure.bad_question("--conflict needs two different roles")
     }
 
-    question.add_conflict(one, other)
+    pairs.add(one, other)
   }
 
-  question
+  :conflicts(pairs)
 }
+
+fn names_in(given: [cli.AnyText]) -> Set<Text> { Set.of(given.map(name => name_in(name.text()))) }
 
 fn parse_bound(option: Str, given: Text?, if_absent: Instant) -> Instant {
   text = given else return if_absent

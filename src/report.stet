@@ -13,10 +13,9 @@ pub const nothing_found = "nothing found\n"
 
 // Returns one person's part of the report.
 pub fn describe_person(directory: Directory, person: Str, question: Question) -> Text {
-  if question.rivals.is_empty() {
-    describe_roles(directory, person, question)
-  } else {
-    describe_conflicts(directory, person, question)
+  match question.topic {
+    :intervals(_) => describe_roles(directory, person, question)
+    :conflicts(_) => describe_conflicts(directory, person, question)
   }
 }
 
