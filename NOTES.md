@@ -10,7 +10,8 @@
 5. Every interval is explained from start to end, by real records that link up and were in force.
 6. A record is never skipped or guessed at, since it could be a denial. One that can't be understood
    stops the run. Lone quotes in the notes never make one vanish from a run that succeeds. A valid
-   record is never taken for a remark, nor is a one-line record that lacks one cell or has one wrong.
+   record is never taken for a remark, nor is a one-line record that lacks one cell or has one
+   wrong.
 7. A file's remarks change nothing in the answer but its line numbers, and each line number that's
    shown is the line of the file where that row begins.
 8. Asking never changes the facts. For the people, roles and instants asked about, held and denied
@@ -41,7 +42,12 @@
   wrong number of cells, a missing column or a bad value.
 
 ### Lines that start with `#`
-- Besides a line that has too many commas for a remark, three kinds are rows:
+- Any number of remarks may stand above the header, between rows or at the end, and the first may
+  follow a byte order mark. A remark ends where its line does, and its quotes mean nothing. It's
+  never printed or warned of, but counts as a line. A file of only remarks is refused as if empty.
+- A `#` later in a line is ordinary text, even after spaces, and so is one inside a quoted note.
+- A line with too many commas for a remark is read or refused as if `#` were a letter, wherever it
+  stands, and a refusal adds that limit to its message. Three other kinds of line are rows too:
   - Lines whose quotes join them into something like a record, wherever they stand. That's a CSV row
     of six cells or more, with a kind in one and `person` or `group` in another.
   - Below the header, a line in which what follows a lone CR resembles a record, with its quotes
@@ -54,8 +60,9 @@
   that much further right.
 
 ### Stray quotes
-- In the search for a swallowed record, a line break is an LF or a CR, and spaces are any that
-  Unicode has.
+- Any cell with an LF or a CR, even in the header, is cut at those and at its commas. If a piece is
+  just a kind or a subject type, in any case and with any of Unicode's spaces around it, the file is
+  refused at the line where that row begins.
 - Ditto marks in different columns can join two rows by a cell that betrays no record. So a row is
   also refused if, with its lone quotes taken as plain text, it holds a record that would be lost: a
   line that's as wide as a valid header, with a kind under `kind`, or `person` or `group` under
@@ -73,12 +80,24 @@
 - A warning about a look-alike names the first spelling that differs only by case, invisible
   characters, spaces, dashes or `‘ ’ “ ”`. If there's none, it names the first that looks alike at
   all. A dash is any of Unicode's dash punctuation, and a dot above an `i` is ignored.
-- Warnings about memberships come in the order of the records, and a record's subject comes before
-  its target.
+- The listed quotes and dashes are shown by their codes, except `'`, `"` and `-`. Letters are shown
+  as written.
+- Warnings about memberships look at all the files together, and ignore times. A group is warned of
+  once, at the first membership that names it, and a record's subject comes before its target.
 
 ### Questions
+- Options may stand before or after the files, and their times and names are read as in a record.
+  Every record is still checked and warned of, whatever the question.
+- Intervals, and the `granted` and `denied` lines under them, are cut to the period, or dropped if
+  no time is left. The chains and their order are the full report's, and records keep their times.
+- A conflict is a longest unbroken interval in which both roles were held, so a handover isn't one.
+  Its roles are in order of name, and the first one's chains come before the second's. Conflicts are
+  sorted by person, first role, second role and time.
+- Before any file is read, these are refused: a blank or invalid time, `--from` or `--until` given
+  twice, a period that doesn't end after it starts, a conflict of a role with itself, and
+  `--conflict` with `--role`.
 - The word after `--person` or `--role`, and the two after `--conflict`, are names even if they
   start with a dash.
-- A name that no record could have, such as a blank one, is reported like any other that no record
-  names. That message comes after the warnings.
-- The roles of a conflict are looked for in the order typed, not the order printed.
+- A person is unknown if they have no record, and a role if no grant or denial names it, at any
+  time. That goes for a name that no record could have too, such as a blank one. Only the first is
+  reported, after the warnings: people before roles, and each in the order typed.

@@ -5,6 +5,8 @@ import ./exports { Export }
 
 const members: [u8] = embed "../example/members.csv"
 const rules: [u8] = embed "../example/rules.csv"
+const vendors: [u8] = embed "../example/vendors.csv"
+const readme: [u8] = embed "../README.md"
 pub const example_report: [u8] = embed "../example/report.txt"
 
 // The messages that several topics expect.
@@ -21,6 +23,7 @@ pub fn with_tool(scene: fn()) {
   scenarios.run(main, autostart: false, () => {
     write_file("members.csv", members)
     write_file("rules.csv", rules)
+    write_file("vendors.csv", vendors)
     scene()
   })
 }
@@ -63,6 +66,21 @@ test "the example gives its report, with the files in either order" with scenari
   with_tool(() => {
     expect run_command(each("members.csv rules.csv", "rules.csv members.csv"))
       == CommandResult { stdout: example_report.utf8_lossy() }
+  })
+}
+
+// Each command is followed by a paragraph, and then by its report or the start of that.
+test "each command in README.md prints what's shown below it" with scenarios {
+  examples = readme.utf8_lossy().split_text("    ../tmp/roles ").map(part => "{part}")[1..]
+  expect examples.size == 3
+  with_tool(() => {
+    for example in examples {
+      paragraphs = example.split_text("\n\n").map(part => "{part}")
+      shown = paragraphs[2].lines().map(line => "{line.trim_prefix("    ")}\n").join("")
+      outcome = run_command(paragraphs[0])
+      expect outcome.exit_code == 0 and outcome.stderr.is_empty()
+      expect outcome.stdout.starts_with(shown)
+    }
   })
 }
 
