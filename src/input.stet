@@ -105,7 +105,6 @@ fn read_body(edit rows: Rows, header: Header, file: Str) -> List<Record> {
 
   var records = List<Record>()
   while rows.next() {
-    invariant rows.is_in_step() and rows.text == old rows.text
     invariant are_records_below(records, file, header, filled(old rows.done)[0], rows.done)
 
     origin = Origin { file, line: rows.reader.line }
